@@ -1,0 +1,84 @@
+// The reseller's grid: squares of longitude and latitude, each of which divides into four.
+//
+// Coordinates are whole numbers of a tiny unit, about 27 nanometers on the ground, so that no
+// decision about a cell depends on rounding.
+
+// This makes a whole number of every cell's corner, and of any degrees with nine decimal places.
+pub const degree = 4096 * 1_000_000_000
+pub const quarter_turn = 90 * degree
+pub const half_turn = 180 * degree
+pub const full_turn = 360 * degree
+
+// The cells of this level are 2.4 meters tall.
+pub const finest_level = 24
+
+pub type Level = Int where 0 <= it <= finest_level
+
+// There's room past the date line for the far end of an edge that crosses it.
+pub type Coordinate = Int where -2 * full_turn <= it <= 2 * full_turn
+
+// x is the longitude, and y is the latitude.
+pub data Point { x: Coordinate, y: Coordinate }
+
+pub fn from_degrees(degrees: F64) -> Coordinate {
+  (degrees * F64(degree)).round().to_int(-full_turn, full_turn)
+    else panic("degrees are checked as they're read")
+}
+
+pub data Cell { west: Coordinate, south: Coordinate, level: Level }
+
+// To be square, the top cell goes on past the north pole. Nothing is ever in that half of it.
+pub const world = Cell { west: -half_turn, south: -quarter_turn, level: 0 }
+
+pub fn Cell.side(self) -> Int { full_turn >> @level }
+pub fn Cell.east(self) -> Int { @west + @side() }
+pub fn Cell.north(self) -> Int { @south + @side() }
+
+// A point on the border between two cells belongs to the one to its north or east.
+pub spec fn Cell.holds(self, point: Point) -> Bool {
+  @west <= point.x < @east() and @south <= point.y < @north()
+}
+
+pub spec fn Cell.is_within(self, outer: Cell) -> Bool {
+  outer.west <= @west
+    and @east() <= outer.east()
+    and outer.south <= @south
+    and @north() <= outer.north()
+}
+
+pub spec fn Cell.is_apart_from(self, other: Cell) -> Bool {
+  @east() <= other.west
+    or other.east() <= @west
+    or @north() <= other.south
+    or other.north() <= @south
+}
+
+// Returns the quarters in the order of their digits: southwest, southeast, northwest, northeast.
+pub fn Cell.quarters(self) -> [Cell; 4] {
+  require @level < finest_level
+  claim every point: Point {
+    @holds(point) == any quarter in result { quarter.holds(point) }
+  }
+
+  claim every quarter in result { quarter.is_within(self) and quarter.level == @level + 1 }
+  claim every j in 0..4 {
+    every i in 0..j { result[i].is_apart_from(result[j]) }
+  }
+
+  first = Cell { ..self, level: @level + 1 }
+  [
+    first,
+    Cell { ..first, west: first.east() },
+    Cell { ..first, south: first.north() },
+    Cell { ..first, west: first.east(), south: first.north() },
+  ]
+}
+
+// Returns the cell's name, which has a digit for each quarter on the way down from the world.
+pub fn Cell.key(self) -> Text {
+  column = (@west - world.west) / @side()
+  row = (@south - world.south) / @side()
+  var key = ""
+  for bit in reverse 0..@level { key.add_int(2 * ((row >> bit) & 1) + ((column >> bit) & 1)) }
+  key
+}
