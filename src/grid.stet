@@ -26,13 +26,15 @@ pub fn from_degrees(degrees: F64) -> Coordinate {
 }
 
 pub data Cell { west: Coordinate, south: Coordinate, level: Level }
+  where -half_turn <= west <= half_turn - (full_turn >> level),
+    -quarter_turn <= south <= 3 * quarter_turn - (full_turn >> level)
 
 // To be square, the top cell goes on past the north pole. Nothing is ever in that half of it.
 pub const world = Cell { west: -half_turn, south: -quarter_turn, level: 0 }
 
 pub fn Cell.side(self) -> Int { full_turn >> @level }
-pub fn Cell.east(self) -> Int { @west + @side() }
-pub fn Cell.north(self) -> Int { @south + @side() }
+pub fn Cell.east(self) -> Coordinate { @west + @side() }
+pub fn Cell.north(self) -> Coordinate { @south + @side() }
 
 // A point on the border between two cells belongs to the one to its north or east.
 pub spec fn Cell.holds(self, point: Point) -> Bool {
