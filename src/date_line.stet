@@ -1,0 +1,60 @@
+// Lays a ring of corners on the globe flat on the map, which is cut at the date line.
+//
+// A point is inside a ring if an odd number of its segments pass south of the point. That needs no
+// edge along the cut. So a ring is split just by drawing each edge that reaches the date line at
+// both ends of the map, and a cell beside the line can still be full.
+import arrays
+import ./grid { Point, full_turn, half_turn, quarter_turn }
+import ./segment { Segment }
+
+// The first corner may be repeated at the end, as in GeoJSON.
+pub fn flatten(ring: [Point]) -> List<Segment> {
+  var corners = copy ring
+  corners.dedup()
+  if corners.size > 1 and corners.first() == corners.last() { _ = corners.pop() }
+
+  var segments = List<Segment>(), travel = i128(0), latitude_sum = i128(0)
+  for at, from in corners {
+    to = corners[(at + 1) % corners.size]
+    step = if is_side_of_band(corners, at) { to.x - from.x } else { short_way(to.x - from.x) }
+    segments.append(on_map(from, to, step))
+    travel += step
+    latitude_sum += i128(step) * (from.y + to.y)
+  }
+
+  // A ring that goes around the globe encloses the nearer pole, which is a line on the map.
+  if (travel / full_turn) % 2 != 0 {
+    y = if latitude_sum.sign() == travel.sign() { quarter_turn } else { -quarter_turn }
+    segments.push(Segment.between(Point { x: -half_turn, y }, Point { x: half_turn, y }))
+  }
+
+  segments
+}
+
+// Returns the step east, of at most half a turn either way, that ends at the same longitude.
+fn short_way(step: Int) -> Int {
+  if step.abs() <= half_turn { step } else { (step + half_turn).floor_mod(full_turn) - half_turn }
+}
+
+// An edge from -180° to 180° usually joins two names for one place. But between two edges that run
+// along that meridian, it's the side of a box as wide as the world.
+fn is_side_of_band(corners: [Point], at: Size) -> Bool {
+  [before, from, to, after] =
+    arrays.map([at - 1, at, at + 1, at + 2], index => corners[index.floor_mod(corners.size)].x)
+
+  (to - from).abs() == full_turn and before == from and to == after
+}
+
+// Returns each copy of an edge that reaches the map, given how far east the edge goes.
+fn on_map(from: Point, to: Point, step: Int) -> List<Segment> {
+  var copies = List<Segment>()
+  for shift in [-full_turn, 0, full_turn] {
+    start = short_way(from.x) + shift
+    end = start + step
+    if min(start, end) <= half_turn and max(start, end) >= -half_turn {
+      copies.push(Segment.between(Point { x: start, y: from.y }, Point { x: end, y: to.y }))
+    }
+  }
+
+  copies
+}
