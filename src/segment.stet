@@ -20,6 +20,11 @@ pub fn Segment.side_of(self, x: Coordinate, y: Coordinate) -> i128 {
   i128(y - @west.y) * @run() - i128(x - @west.x) * @rise()
 }
 
+// The segment goes through the point, or passes due south of it.
+pub spec fn Segment.passes_under(self, point: Point) -> Bool {
+  @spans(point.x) and @side_of(point.x, point.y) >= 0
+}
+
 // Returns true if any of the segment is in the cell, or on its border.
 pub fn Segment.touches(self, cell: Cell) -> Bool {
   if @east.x < cell.west or @west.x > cell.east() { return false }

@@ -1,0 +1,80 @@
+// Scenes for tests, and a model of what's usable that shares no geometry with the program.
+import ./footprint { Edge, Polygon }
+import ./grid { Point, degree, full_turn, half_turn }
+
+pub fn polygon(corners: [(F64, F64)]) -> Polygon {
+  ring = corners.map(((x, y)) => Point { x: grid.from_degrees(x), y: grid.from_degrees(y) })
+  Polygon { rings: [ring] }
+}
+
+pub fn box(west: F64, south: F64, east: F64, north: F64) -> Polygon {
+  polygon([(west, south), (east, south), (east, north), (west, north)])
+}
+
+// Sketches are drawn on a board of 8 by 8 squares, so that edges often meet, cross and overlap.
+pub type Peg = Int where 0 <= it <= 8
+pub data Shape { outer: [(Peg, Peg); 5], holes: Holes }
+pub type Holes = List<[(Peg, Peg); 3]> where it.size <= 2
+pub type Shapes = List<Shape> where it.size <= 2
+
+// Where the middle of the board is, and how wide its squares are.
+pub table Place   | x: Int       | y: Int       | square: Int {
+  pampas          | -61 * degree | -35 * degree | degree / 10
+  on_cell_borders | 0            | 0            | full_turn / 256
+  on_date_line    | half_turn    | -17 * degree | full_turn / 256
+  over_date_line  | 179 * degree | 50 * degree  | 7 * degree
+  at_pole         | 0            | -86 * degree | degree
+}
+
+pub data Sketch { place: Place, outline: Shape, more_outline: Shape?, clouds: Shapes }
+
+// A spot is a position on the board, in thousandths of a square.
+pub data Spot { x: Int, y: Int }
+
+// These are spread over the board, and none is on a line through two pegs.
+pub fn spots() -> List<Spot> {
+  List.filled_by(16 * 16, n => Spot { x: n % 16 * 500 + 1, y: n / 16 * 500 + 23 })
+}
+
+pub fn Sketch.point_at(self, spot: Spot) -> Point {
+  x = @place.x + (spot.x - 4000) * @place.square / 1000
+  y = @place.y + (spot.y - 4000) * @place.square / 1000
+  Point { x: if x > half_turn { x - full_turn } else { x }, y }
+}
+
+fn Sketch.outlines(self) -> List<Shape> {
+  if @more_outline is some(more) { [@outline, more] } else { [@outline] }
+}
+
+fn Sketch.ring(self, pegs: [(Peg, Peg)]) -> List<Point> {
+  pegs.map(((x, y)) => @point_at(Spot { x: x * 1000, y: y * 1000 }))
+}
+
+fn Sketch.polygons(self, shapes: [Shape]) -> List<Polygon> {
+  shapes.map(shape => Polygon { rings: [@ring(shape.outer)] + shape.holes.map(h => @ring(h)) })
+}
+
+pub fn Sketch.edges(self) -> List<Edge> {
+  footprint.edges_of(@polygons(@outlines()), @polygons(@clouds))
+}
+
+pub fn Sketch.is_usable(self, spot: Spot) -> Bool {
+  @outlines().any(shape => shape.has(spot)) and not @clouds.any(shape => shape.has(spot))
+}
+
+fn Shape.has(self, spot: Spot) -> Bool {
+  surrounds(@outer, spot) and not @holes.any(hole => surrounds(hole, spot))
+}
+
+// Counts the edges to the east of the spot.
+fn surrounds(pegs: [(Peg, Peg)], spot: Spot) -> Bool {
+  (x, y) = (F64(spot.x) / 1000, F64(spot.y) / 1000)
+  var is_inside = false
+  for at, (x0, y0) in pegs {
+    (x1, y1) = pegs[(at + 1) % pegs.size]
+    if (F64(y0) > y) == (F64(y1) > y) { continue }
+    if x < F64(x0) + (y - F64(y0)) * F64(x1 - x0) / F64(y1 - y0) { is_inside = not is_inside }
+  }
+
+  is_inside
+}
