@@ -1,0 +1,53 @@
+// Areas on the ground, in square kilometers. They rank cells and fill the report, but never decide
+// whether a cell is needed or full.
+//
+// On a sphere, the area between two curves is proportional to its width in longitude, times the
+// difference between the curves' mean sines of latitude.
+import ./grid { Cell, Coordinate, degree, quarter_turn }
+import ./segment { Segment }
+import ./trapezoid { Trapezoid }
+
+// A sphere of this radius has the same surface as the WGS 84 ellipsoid.
+const earth_radius_km = 6371.0072
+
+pub fn of_cell(cell: Cell) -> F64 {
+  (south, north) = (min(cell.south, quarter_turn), min(cell.north(), quarter_turn))
+  band(cell.side(), radians(F64(south)).sin(), radians(F64(north)).sin())
+}
+
+// Returns how much of the ground is in the cell.
+pub fn within(ground: [Trapezoid], cell: Cell) -> F64 {
+  ground.sum(trapezoid => {
+    (west, east) = (max(trapezoid.west, cell.west), min(trapezoid.east, cell.east()))
+    if west >= east { return 0.0 }
+    band(
+      east - west,
+      mean_sine(trapezoid.floor, west, east, cell),
+      mean_sine(trapezoid.ceiling, west, east, cell),
+    )
+  })
+}
+
+fn band(width: Int, south_sine: F64, north_sine: F64) -> F64 {
+  earth_radius_km * earth_radius_km * radians(F64(width)) * (north_sine - south_sine)
+}
+
+// Averages the sine of the latitude along part of a segment. Where that's north or south of the
+// cell, it follows the cell's border instead.
+fn mean_sine(segment: Segment, west: Coordinate, east: Coordinate, cell: Cell) -> F64 {
+  (start, end) = (latitude_at(segment, west), latitude_at(segment, east))
+  (low, high) = (min(start, end), max(start, end))
+  (south, north) = (radians(F64(cell.south)), radians(F64(cell.north())))
+  (from, to) = (low.clamp(south, north), high.clamp(south, north))
+  if from == to { return from.sin() }
+
+  // This is cos(from) - cos(to), in a form that keeps its precision when the two are close.
+  inside = 2 * ((from + to) / 2).sin() * ((to - from) / 2).sin()
+  ((from - low) * from.sin() + inside + (high - to) * to.sin()) / (high - low)
+}
+
+fn latitude_at(segment: Segment, x: Coordinate) -> F64 {
+  radians(F64(segment.west.y) + F64(segment.rise()) * F64(x - segment.west.x) / F64(segment.run()))
+}
+
+fn radians(units: F64) -> F64 { (units / F64(degree)).to_radians() }
