@@ -1,5 +1,5 @@
 // The simple shape that usable ground is cut into.
-import ./grid { Coordinate, Point }
+import ./grid { Cell, Coordinate, Point }
 import ./segment { Segment }
 
 // The ground between two meridians, from one segment up to another. As with a cell, its north and
@@ -10,4 +10,14 @@ pub fn Trapezoid.holds(self, point: Point) -> Bool {
   @west <= point.x < @east
     and @floor.side_of(point.x, point.y) >= 0
     and @ceiling.side_of(point.x, point.y) < 0
+}
+
+// Returns true if the two share some ground. Sharing a border isn't enough.
+pub fn Trapezoid.overlaps(self, cell: Cell) -> Bool {
+  (west, east) = (max(@west, cell.west), min(@east, cell.east()))
+  if west >= east { return false }
+
+  top = cell.north() - 1
+  (@floor.side_of(west, top) >= 0 or @floor.side_of(east - 1, top) >= 0)
+    and (@ceiling.side_of(west, cell.south) < 0 or @ceiling.side_of(east - 1, cell.south) < 0)
 }

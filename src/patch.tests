@@ -1,0 +1,51 @@
+import ./footprint { Polygon }
+import ./sketches { box, polygon }
+
+fn scene(outline: Polygon, clouds: [Polygon]) -> Patch {
+  Patch.whole(footprint.edges_of([outline], clouds))
+}
+
+// This runs from 0° to 45° both ways.
+const square = Cell { west: 0, south: 0, level: 3 }
+
+test "a patch tightens to the smallest cell that it fits, down to the finest allowed" {
+  expect scene(box(0, 0, 45, 45), []).tightened(24)?.cell == square
+  expect scene(box(1, 1, 2, 2), []).tightened(3)?.cell == square
+  expect scene(box(0, 0, 80, 45), [box(45, 0, 80, 45)]).tightened(24)?.cell == square
+  expect scene(box(1, 1, 2, 2), [box(1, 1, 2, 2)]).tightened(24) is none
+}
+
+test "a quarter that the scene only touches at a corner is left out" {
+  corners: List<(F64, F64)> = [(0, 0), (45, 0), (0, 45), (45, 45)]
+  missing = each(0..4)
+  triangle = polygon(corners.filter(corner => corner != corners[missing]))
+  expect scene(triangle, []).narrowed(square).parts(24).map(part => part.cell)
+    == square.quarters().filter(quarter => quarter != square.quarters()[missing])
+}
+
+test "a tenth of a millimeter over a cell's border needs a cell of its own" {
+  tight = scene(box(44.9, 10, 45.000000001, 10.000000001), []).tightened(24) else panic("usable")
+  expect tight.parts(24).last() is some(part)
+    and part.cell.west == square.east()
+    and part.cell.level == 24
+}
+
+fn fills_square(outline: Polygon, clouds: [Polygon]) -> Bool {
+  scene(outline, clouds).narrowed(square).is_full()
+}
+
+test "a cell is full only if it's inside the outline, and clear of all clouds and edges" {
+  around = box(-1, -1, 46, 46)
+  expect fills_square(around, [])
+  expect fills_square(around, [box(45.000000001, 0, 47, 1)])
+  expect not fills_square(around, [box(45, 45, 47, 47)])
+  expect not fills_square(around, [box(9, 9, 9.000000001, 9.000000001)])
+  expect not fills_square(around, [box(-2, -2, 47, 47)])
+  expect not fills_square(box(0, -1, 46, 46), [])
+  expect not fills_square(box(50, 50, 60, 60), [])
+}
+
+test "the date line isn't an edge of a scene that crosses it" {
+  beside = Cell { west: each(-180, 135) * grid.degree, south: 0, level: 3 }
+  expect scene(box(130, -1, -130, 46), []).narrowed(beside).is_full()
+}
