@@ -10,10 +10,20 @@ import ./trapezoid { Trapezoid }
 // A sphere of this radius has the same surface as the WGS 84 ellipsoid.
 const earth_radius_km = 6371.0072
 
-pub fn of_cell(cell: Cell) -> F64 {
-  (south, north) = (min(cell.south, quarter_turn), min(cell.north(), quarter_turn))
-  band(cell.side(), radians(F64(south)).sin(), radians(F64(north)).sin())
+pub fn of_cell(cell: Cell) -> F64 { band(cell.side(), sine(cell.south), sine(cell.north())) }
+
+// Returns a whole number in proportion to the cell's area. A cell's quarters add up to it exactly,
+// so rounding can't make a useless split look like a gain. The world weighs 2^62.
+pub fn weight(cell: Cell) -> Int {
+  (scaled_sine(cell.north()) - scaled_sine(cell.south)) << (grid.finest_level - cell.level)
 }
+
+fn scaled_sine(latitude: Coordinate) -> Int {
+  (sine(latitude) * F64(1 << 37)).round().to_int() else panic("a sine is between -1 and 1")
+}
+
+// The top cell goes on past the north pole, where there's no ground.
+fn sine(latitude: Coordinate) -> F64 { radians(F64(min(latitude, quarter_turn))).sin() }
 
 // Returns how much of the ground is in the cell.
 pub fn within(ground: [Trapezoid], cell: Cell) -> F64 {

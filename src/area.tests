@@ -31,6 +31,7 @@ test "the quarters of a cell add up to it" (sketch: Sketch) {
   var cell = world
   for _ in 0..16 {
     quarters = cell.quarters()
+    expect quarters.sum(weight) == weight(cell)
     tolerance = of_cell(cell) * 1e-6
     expect (quarters.sum(of_cell) - of_cell(cell)).abs() <= tolerance
     expect (quarters.sum(q => within(ground, q)) - within(ground, cell)).abs() <= tolerance

@@ -1,0 +1,152 @@
+// Chooses which cells to split, so that the budget removes the most wrongly included area.
+//
+// Taking the best split each time would get stuck, since a split often gains nothing until its
+// quarters are split too. So this explores more splits than the budget allows, most wasteful cell
+// first, and then finds the best set of them that fits. It does that as if one more cell would rid
+// any unexplored cell of all its waste. If even so the plan splits none of those, it can't be
+// beaten.
+//
+// A plan is only advice. A bad one would waste area, but couldn't break any rule about the cells.
+import ./area
+import ./grid { Cell, Level }
+import ./patch { Patch }
+
+pub type Budget = Int where it >= 1
+
+// Waste that no split can remove, such as a hairline cloud, would keep the search going for
+// millions of cells. So at (budget + extra_budget) * lookahead cells, it settles for the best that
+// it has.
+const lookahead = 16
+const extra_budget = 128
+
+pub fn cells_to_split(root: Patch, budget: Budget, max_level: Level) -> Set<Cell> {
+  var search = Search { budget, max_level }
+  search.add(root, budget - 1)
+  while search.cell_count / lookahead - extra_budget < budget {
+    search.explore(max(budget, 2 * search.cell_count))
+    splits = search.best_splits()
+    if not search.queue.unordered().any(left => splits.has(left.patch.cell)) { return splits }
+  }
+
+  search.queue.clear()
+  search.best_splits()
+}
+
+type Search {
+  budget: Budget,
+  max_level: Level,
+  nodes: List<Node> = [],
+  queue: Heap<Unexplored> = Heap(),
+  cell_count: Int = 0,  // how many cells there would be, with every explored split
+}
+
+// The parts are positions in the list of nodes, and come after the node itself.
+type Node { cell: Cell, weight: Int, parts: List<Size> = [], least: Weights = [] }
+
+// Item n is the least total weight that n spare cells can bring some cells down to. A list ends
+// where the budget or the explored splits run out.
+type Weights = List<Int>
+
+// `spare` is what's left of the budget after the splits that lead to this patch.
+type Unexplored { node: Size, patch: Patch, waste: Int, spare: Int }
+
+fn is_more_wasteful(a: Unexplored, b: Unexplored) -> Bool { a.waste > b.waste }
+
+fn Search.add(edit self, take patch: Patch, spare: Int) {
+  (node, weight) = (@nodes.size, area.weight(patch.cell))
+  @nodes.push(Node { cell: patch.cell, weight })
+  @cell_count += 1
+  if spare <= 0 or patch.cell.level >= @max_level or patch.is_full() { return }
+
+  // Rounding can put the share a hair outside 0 to 1.
+  wasted_share = 1 - patch.usable_km2() / area.of_cell(patch.cell)
+  waste = (wasted_share * F64(weight)).to_int_clamped(0, weight)
+  @queue.push(Unexplored { node, patch, waste, spare }, is_more_wasteful)
+}
+
+fn Search.explore(edit self, cell_count: Int) {
+  while @cell_count < cell_count {
+    worst = @queue.pop(is_more_wasteful) else return
+    parts = worst.patch.parts(@max_level)
+    spare = worst.spare - (parts.size - 1)
+    @cell_count -= 1
+    for part in take parts {
+      position = @nodes.size
+      @nodes[worst.node].parts.push(position)
+      @add(part, spare)
+    }
+  }
+}
+
+fn Search.best_splits(edit self) -> Set<Cell> {
+  for edit node in @nodes { node.least = [node.weight] }
+  for left in @queue.unordered() {
+    edit node = @nodes[left.node]
+    node.least.push(node.weight - left.waste)
+  }
+
+  for at in reverse 0..@nodes.size {
+    if @nodes[at].parts.is_empty() { continue }
+    @nodes[at].least = least_weights(@nodes, @nodes[at], @budget)
+  }
+
+  var splits = Set<Cell>()
+  spend(@nodes, @nodes[0], @nodes[0].least.size - 1, edit splits)
+  splits
+}
+
+fn least_weights(nodes: [Node], node: Node, budget: Budget) -> Weights {
+  // The split itself takes a spare cell for each part after the first.
+  var least = List.filled(node.parts.size - 1, node.weight)
+  least.extend(running_weights(nodes, node, budget)[node.parts.size])
+  least.truncate(budget)
+  least
+}
+
+// Item n has the weights of the node's first n parts together, for fewer than `limit` spare cells.
+fn running_weights(nodes: [Node], node: Node, limit: Int) -> List<Weights> {
+  var running: List<Weights> = [[0]]
+  for at, part in node.parts {
+    running.push(combined(running[at], nodes[part].least, limit))
+  }
+
+  running
+}
+
+// Tries every way to share the spare cells between two groups.
+fn combined(first: [Int], second: [Int], limit: Int) -> Weights {
+  var least = List.filled(min(first.size + second.size - 1, limit), Int.max_value())
+  for i, weight in first {
+    for j, other in second.first_items(least.size - i) {
+      least[i + j] = min(least[i + j], weight + other)
+    }
+  }
+
+  least
+}
+
+// Adds the splits that reach `node.least[allowed]`, with as few cells as will do that.
+fn spend(nodes: [Node], node: Node, allowed: Int, edit splits: Set<Cell>) {
+  target = node.least[allowed]
+  if target == node.weight { return }
+
+  splits.add(node.cell)
+  needed = node.least.partition_point(weight => weight > target)
+  var spare = needed - (node.parts.size - 1)
+  running = running_weights(nodes, node, spare + 1)
+  for at, position in reverse node.parts {
+    part = nodes[position]
+    share = share_of(running[at], part.least, spare, running[at + 1][spare])
+    spend(nodes, part, share, edit splits)
+    spare -= share
+  }
+}
+
+// Returns how many of the spare cells `combined` gave the second group, to reach the total.
+fn share_of(first: [Int], second: [Int], spare: Int, total: Int) -> Int {
+  for share, weight in second {
+    if first.get(spare - share) == total - weight { return share }
+  }
+
+  panic("the total came from one of these shares")
+}

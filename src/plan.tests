@@ -1,0 +1,70 @@
+import ./footprint
+import ./grid { degree }
+import ./sketches { Sketch, box }
+
+data Outcome { weight: Int, cell_count: Int }
+
+fn Outcome.plus(self, other: Outcome) -> Outcome {
+  Outcome { weight: @weight + other.weight, cell_count: @cell_count + other.cell_count }
+}
+
+fn unsplit(patch: Patch) -> Outcome { Outcome { weight: area.weight(patch.cell), cell_count: 1 } }
+
+fn following(splits: Set<Cell>, patch: Patch, max_level: Level) -> Outcome {
+  if not splits.has(patch.cell) { return unsplit(patch) }
+
+  var total = Outcome { weight: 0, cell_count: 0 }
+  for part in patch.parts(max_level) { total = total.plus(following(splits, part, max_level)) }
+  total
+}
+
+// Lists every way to split the patch within the budget.
+fn all_outcomes(patch: Patch, budget: Int, max_level: Level) -> List<Outcome> {
+  if patch.cell.level == max_level or patch.is_full() { return [unsplit(patch)] }
+
+  parts = patch.parts(max_level)
+  if parts.size > budget { return [unsplit(patch)] }
+
+  var sums: List<Outcome> = [Outcome { weight: 0, cell_count: 0 }]
+  for part in parts {
+    choices = all_outcomes(part, budget - parts.size + 1, max_level)
+    sums = sums.flat_map(sum => choices.map(choice => sum.plus(choice)))
+    sums.retain(sum => sum.cell_count <= budget)
+  }
+
+  sums + [unsplit(patch)]
+}
+
+fn expect_best(sketch: Sketch, budget: Budget, max_level: Level) {
+  root = Patch.whole(sketch.edges()).tightened(max_level) else return
+  expect following(cells_to_split(root, budget, max_level), root, max_level)
+    == all_outcomes(root, budget, max_level).min_by(it => (it.weight, it.cell_count))
+}
+
+type SmallBudget = Int where 1 <= it <= 12
+
+test "no way to spend a small budget leaves less area, or as little with fewer cells" (
+  sketch: Sketch,
+  budget: SmallBudget,
+) {
+  expect_best(sketch, budget, each(9, 24))
+}
+
+test "the last spare cell goes to a small cell, if no larger one can use it" {
+  outline = sketches.Shape { outer: [(3, 1), (1, 7), (2, 4), (0, 0), (0, 0)], holes: [] }
+  expect_best(Sketch { place: :on_date_line, outline, more_outline: none, clouds: [] }, 4, 24)
+}
+
+test "the search gives up on a cloud that's thinner than any cell" {
+  edges = footprint.edges_of([box(0, 0, 45, 45)], [box(1, 1, 44, 1.000001)])
+  root = Patch.whole(edges).tightened(24) else panic("it has usable ground")
+  expect cells_to_split(root, 100, 24).is_empty()
+}
+
+test "a split that gains nothing is made only if there's budget for the one that follows" {
+  // The scene is one cell, and the cloud is a quarter of one of its quarters.
+  edges = footprint.edges_of([box(0, 0, 45, 45)], [box(0, 0, 11.25, 11.25)])
+  root = Patch.whole(edges).tightened(24) else panic("it has usable ground")
+  expect cells_to_split(root, 5, 24).is_empty()
+  expect cells_to_split(root, each(6, 500), 24).map(cell => cell.key()) == ["120", "1200"]
+}
