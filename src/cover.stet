@@ -1,0 +1,58 @@
+// Turns a scene's edges into its list of cells.
+import ./area
+import ./footprint { Edge }
+import ./grid { Cell, Level }
+import ./patch { Patch }
+import ./plan { Budget }
+
+pub data Listed { cell: Cell, is_full: Bool }
+pub data Cover { cells: List<Listed>, usable_km2: F64 }
+
+// The cells are in the order of their keys. A scene with no usable ground has none.
+pub fn Cover.of(edges: [Edge], budget: Budget, max_level: Level) -> Cover {
+  root = Patch.whole(edges).tightened(max_level) else return Cover { cells: [], usable_km2: 0 }
+  usable_km2 = root.usable_km2()
+  splits = plan.cells_to_split(root, budget, max_level)
+  var cells = refined(root, splits, budget, max_level)
+    .map(patch => Listed { cell: patch.cell, is_full: patch.is_full() })
+  cells.sort_by(listed => listed.cell.key())
+  Cover { cells, usable_km2 }
+}
+
+// Makes the planned splits. It keeps to the budget itself, so that the plan needn't be trusted.
+fn refined(take root: Patch, splits: Set<Cell>, budget: Budget, max_level: Level) -> List<Patch> {
+  var patches: List<Patch> = [root], at = 0
+  while at < patches.size {
+    if splits.has(patches[at].cell) and patches[at].cell.level < max_level {
+      parts = patches[at].parts(max_level)
+      if patches.size - 1 + parts.size <= budget {
+        _ = patches.swap_remove(at)
+        patches.append(parts)
+        continue
+      }
+    }
+
+    at += 1
+  }
+
+  patches
+}
+
+// These are in square kilometers, for one scene or for many.
+pub data Areas { usable: F64 = 0, listed: F64 = 0 }
+
+pub fn Cover.areas(self) -> Areas {
+  Areas { usable: @usable_km2, listed: @cells.sum(listed => area.of_cell(listed.cell)) }
+}
+
+pub fn Areas.plus(self, other: Areas) -> Areas {
+  Areas { usable: @usable + other.usable, listed: @listed + other.listed }
+}
+
+// If the cells fit exactly, rounding can leave the difference a hair below 0.
+pub fn Areas.false_coverage(self) -> F64 { max(@listed - @usable, 0) }
+
+// Returns the false coverage as a percentage of the usable area, if there is any of that.
+pub fn Areas.overstatement(self) -> F64? {
+  if @usable > 0 { 100 * @false_coverage() / @usable } else { none }
+}

@@ -1,0 +1,56 @@
+import ./footprint { Polygon }
+import ./grid { Point }
+import ./sketches { Sketch, box }
+
+fn Listed.has(self, point: Point) -> Bool {
+  @cell.west <= point.x < @cell.east() and @cell.south <= point.y < @cell.north()
+}
+
+type TestBudget = Int where 1 <= it <= 200
+
+test "a sketch's cells keep every rule" (sketch: Sketch, budget: TestBudget, max_level: Level) {
+  cells = Cover.of(sketch.edges(), budget, max_level).cells
+  expect cells.size <= budget
+  expect cells.all(listed => listed.cell.level <= max_level)
+
+  keys = cells.map(listed => listed.cell.key())
+  expect keys.is_sorted()
+  for at in 1..keys.size { expect not keys[at].starts_with(keys[at - 1]) }
+
+  for spot in sketches.spots() {
+    point = sketch.point_at(spot)
+    if sketch.is_usable(spot) {
+      expect cells.count(listed => listed.has(point)) == 1
+    } else {
+      expect not cells.any(listed => listed.has(point) and listed.is_full)
+    }
+  }
+}
+
+fn cover_of(outline: Polygon, clouds: [Polygon], budget: Budget, max_level: Level = 24) -> Cover {
+  Cover.of(footprint.edges_of([outline], clouds), budget, max_level)
+}
+
+fn Cover.keys(self) -> List<Text> { @cells.map(listed => listed.cell.key()) }
+
+test "a scene across the date line has a cell on each side, or with a budget of 1, the world" {
+  expect cover_of(box(135, 0, -135, 45), [], 2).keys() == ["020", "131"]
+  expect cover_of(box(135, 0, -135, 45), [], 1).keys() == [""]
+}
+
+test "a scene that's a little larger than a cell has that one full, in a rim of partial ones" {
+  cells = cover_of(box(-1, -1, 46, 46), [], 50, max_level: 4).cells
+  expect cells.size == 13
+  expect cells.filter(listed => listed.is_full).map(listed => listed.cell.key()) == ["120"]
+}
+
+test "a scene that fills half its cell is overstated by 100%, and with two cells, not at all" {
+  percent = cover_of(box(0, 0, 22.5, 45), [], 1).areas().overstatement()
+  expect percent?.to_fixed(6) == "100.000000"
+  expect cover_of(box(0, 0, 22.5, 45), [], 2).areas().overstatement()?.to_fixed(6) == "0.000000"
+}
+
+test "a scene that's all cloud has no cells" {
+  cover = cover_of(box(1, 1, 2, 2), [box(0, 0, 3, 3)], 8)
+  expect cover.cells.is_empty() and cover.areas().overstatement() is none
+}
