@@ -13,7 +13,7 @@ pub data Scene {
 }
 
 pub fn Scene.read(feature: json.Node) -> Scene {
-  if not is_feature(feature) { fail feature.at("type").error("must be Feature") }
+  if feature.at("type").as_text() != "Feature" { fail feature.at("type").error("must be Feature") }
 
   properties = feature.at("properties")
   clouds = properties.at("clouds")
@@ -25,8 +25,6 @@ pub fn Scene.read(feature: json.Node) -> Scene {
     other_properties: read_others(properties),
   }
 }
-
-pub fn is_feature(value: json.Node) -> Bool { value.at("type").as_text() == "Feature" }
 
 fn read_id(id: json.Node) -> Text {
   if id.value() is :number(digits) { return digits }
