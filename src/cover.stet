@@ -8,14 +8,13 @@ import ./plan { Budget }
 pub data Listed { cell: Cell, is_full: Bool }
 pub data Cover { cells: List<Listed>, usable_km2: F64 }
 
-// The cells are in the order of their keys. A scene with no usable ground has none.
+// A scene with no usable ground has no cells.
 pub fn Cover.of(edges: [Edge], budget: Budget, max_level: Level) -> Cover {
   root = Patch.whole(edges).tightened(max_level) else return Cover { cells: [], usable_km2: 0 }
   usable_km2 = root.usable_km2()
   splits = plan.cells_to_split(root, budget, max_level)
-  var cells = refined(root, splits, budget, max_level)
+  cells = refined(root, splits, budget, max_level)
     .map(patch => Listed { cell: patch.cell, is_full: patch.is_full() })
-  cells.sort_by(listed => listed.cell.key())
   Cover { cells, usable_km2 }
 }
 
