@@ -34,7 +34,7 @@ fn open_catalog(options: Options) -> io.Reader {
     fail Refusal.output_is_input
   }
 
-  redirected.reader()
+  redirected.into_reader()
 }
 
 // Saves every scene's listing, or leaves the output as it was.

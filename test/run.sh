@@ -7,9 +7,11 @@ cp "$(dirname "$0")/../examples/archive.geojson" archive
 grep -q 'total of 3 scenes' report
 test "$(wc -l < cells)" -eq 3
 
-# A pipe gives the same catalog.
+# Standard input gives the same catalog.
 cat archive | "$PROGRAM" - --out piped > /dev/null
 cmp cells piped
+"$PROGRAM" - --out redirected < archive > /dev/null
+cmp cells redirected
 
 # The input isn't overwritten, under another name or as standard input.
 refused() {
