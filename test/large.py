@@ -1,0 +1,94 @@
+#!/usr/bin/env python3
+"""Runs the built program on a large catalog, and checks the file that it writes.
+
+It knows only what README.md says, so it also covers reading the scenes and naming the cells.
+"""
+import json
+import math
+import os
+import random
+import subprocess
+
+RADIUS_KM = 6371.0072
+random.seed(1)
+
+
+def blob(x, y, size, corners):
+    start = random.uniform(0, math.tau)
+    ring = []
+    for n in range(corners):
+        angle, reach = start + n * math.tau / corners, size * random.uniform(0.8, 1)
+        ring.append((x + reach * math.cos(angle), y + reach * math.sin(angle)))
+    return ring + ring[:1]
+
+
+def scene(budget, clouds_across, corners):
+    """The clouds are apart and inside the outline, so that their areas can just be subtracted."""
+    x, y = random.choice([180, 0, random.uniform(-180, 180)]), random.uniform(-85, 85)
+    offsets = [0.07 * ((n + 0.5) / clouds_across - 0.5) for n in range(clouds_across)]
+    clouds = [blob(x + i, y + j, 0.03 / clouds_across, corners) for i in offsets for j in offsets]
+    return budget, blob(x, y, 0.1, 4), clouds
+
+
+def feature(number, budget, outline, clouds):
+    def geometry(rings):
+        wrapped = [[[((x + 180) % 360 - 180, y) for x, y in ring]] for ring in rings]
+        return {"type": "MultiPolygon", "coordinates": wrapped}
+
+    return {
+        "type": "Feature",
+        "id": number,
+        "geometry": geometry([outline]),
+        "properties": {"cell_budget": budget, "clouds": geometry(clouds)},
+    }
+
+
+def cell_area(key):
+    south, side = -math.pi / 2, math.tau
+    for digit in key:
+        side /= 2
+        south += side if digit in "23" else 0
+    return RADIUS_KM**2 * side * (math.sin(min(south + side, math.pi / 2)) - math.sin(south))
+
+
+def ring_area(ring):
+    total = 0
+    for (x0, y0), (x1, y1) in zip(ring, ring[1:]):
+        a, b, c = (math.sin(math.radians(y)) for y in (y0, (y0 + y1) / 2, y1))
+        total += math.radians(x1 - x0) * (a + 4 * b + c) / 6
+    return RADIUS_KM**2 * abs(total)
+
+
+def check(listing, budget, outline, clouds):
+    keys = sorted(listing["full_cells"] + listing["partial_cells"])
+    assert len(keys) <= budget, "over budget"
+    assert not any(b.startswith(a) for a, b in zip(keys, keys[1:])), "cells overlap"
+
+    usable, listed = ring_area(outline) - sum(map(ring_area, clouds)), sum(map(cell_area, keys))
+    for name, km2 in ("usable", usable), ("listed", listed), ("false", listed - usable):
+        assert abs(listing[name + "_km2"] - km2) < 1e-5, f"wrong {name} area"
+
+    # There's usable ground beside every edge, so a point on one is in a cell, which is partial.
+    partial = set(listing["partial_cells"])
+    for ring in [outline] + clouds:
+        for (x0, y0), (x1, y1) in zip(ring, ring[1:]):
+            for share in 0, random.random():
+                column = int((x0 + share * (x1 - x0) + 180) % 360 / 360 * 2**24)
+                row = int((y0 + share * (y1 - y0) + 90) / 360 * 2**24)
+                key = str(int(f"{column:b}") + 2 * int(f"{row:b}")).zfill(24)
+                assert any(key[:n] in partial for n in range(25)), "an edge is in no partial cell"
+
+
+scenes = [scene(random.randint(1, 128), random.randint(0, 2), 6) for _ in range(5000)]
+scenes += [scene(10_000, 32, 100), scene(64, 1, 20_000), scene(2**63 - 1, 1, 6)]
+with open("catalog", "w") as catalog:
+    for number, each in enumerate(scenes):
+        print(json.dumps(feature(number, *each)), file=catalog)
+
+report = subprocess.check_output([os.environ["PROGRAM"], "catalog", "--out", "cells"])
+assert len(report.splitlines()) == len(scenes) + 2
+with open("cells") as cells:
+    listings = [json.loads(line) for line in cells]
+assert [listing["id"] for listing in listings] == [str(n) for n in range(len(scenes))]
+for listing, each in zip(listings, scenes):
+    check(listing, *each)
