@@ -1,8 +1,8 @@
 // Turns a scene's edges into its list of cells.
 import ./area
 import ./footprint { Edge }
-import ./grid { Cell, Level }
-import ./patch { Patch }
+import ./grid { Cell, Level, Point }
+import ./patch { Patch, are_apart }
 import ./plan { Budget }
 
 pub data Listed { cell: Cell, is_full: Bool }
@@ -10,6 +10,18 @@ pub data Cover { cells: List<Listed>, usable_km2: F64 }
 
 // A scene with no usable ground has no cells.
 pub fn Cover.of(edges: [Edge], budget: Budget, max_level: Level) -> Cover {
+  // The cells never exceed the budget.
+  claim result.cells.size <= budget
+
+  // No point is in two cells.
+  claim every point: Point {
+    every j in 0..result.cells.size {
+      every i in 0..j {
+        not (result.cells[i].cell.holds(point) and result.cells[j].cell.holds(point))
+      }
+    }
+  }
+
   root = Patch.whole(edges).tightened(max_level) else return Cover { cells: [], usable_km2: 0 }
   usable_km2 = root.usable_km2()
   splits = plan.cells_to_split(root, budget, max_level)
@@ -20,8 +32,12 @@ pub fn Cover.of(edges: [Edge], budget: Budget, max_level: Level) -> Cover {
 
 // Makes the planned splits. It keeps to the budget itself, so that the plan needn't be trusted.
 fn refined(take root: Patch, splits: Set<Cell>, budget: Budget, max_level: Level) -> List<Patch> {
+  claim result.size <= budget and are_apart(result)
+
   var patches: List<Patch> = [root], at = 0
   while at < patches.size {
+    invariant patches.size <= budget and are_apart(patches)
+
     if splits.has(patches[at].cell) and patches[at].cell.level < max_level {
       parts = patches[at].parts(max_level)
       if patches.size - 1 + parts.size <= budget {

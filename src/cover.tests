@@ -1,5 +1,4 @@
 import ./footprint { Polygon }
-import ./grid { Point }
 import ./sketches { Sketch, box }
 
 fn Listed.has(self, point: Point) -> Bool {

@@ -27,6 +27,8 @@ pub fn Patch.is_full(self) -> Bool {
 // Returns the smallest cell that has all of this one's usable ground, or none if there's no such
 // ground. That's always worth having, since it takes no more of the budget.
 pub fn Patch.tightened(take self, max_level: Level) -> Patch? {
+  claim if result is some(tight) { tight.cell.is_within(old @cell) }
+
   if @ground.is_empty() { return none }
 
   var patch = self
@@ -41,6 +43,8 @@ pub fn Patch.tightened(take self, max_level: Level) -> Patch? {
 // Returns the cells that can take this one's place: each quarter that's needed, tightened.
 pub fn Patch.parts(self, max_level: Level) -> List<Patch> {
   require @cell.level < max_level
+  claim every part in result { part.cell.is_within(@cell) }
+  claim are_apart(result)
 
   var parts = List<Patch>()
   for quarter in @cell.quarters() {
@@ -59,5 +63,11 @@ fn Patch.narrowed(self, cell: Cell) -> Patch {
     cell,
     ground: @ground.filter(trapezoid => trapezoid.overlaps(cell)),
     borders: @borders.filter(segment => segment.touches(cell)),
+  }
+}
+
+pub spec fn are_apart(patches: [Patch]) -> Bool {
+  every j in 0..patches.size {
+    every i in 0..j { patches[i].cell.is_apart_from(patches[j].cell) }
   }
 }
