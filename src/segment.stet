@@ -1,6 +1,8 @@
 // Exact geometry of straight lines in longitude and latitude.
 import ./grid { Cell, Coordinate, Point }
 
+part proofs/segment
+
 pub data Segment { west: Point, east: Point } where west.x <= east.x
 
 pub fn Segment.between(a: Point, b: Point) -> Segment {
@@ -34,10 +36,32 @@ pub fn Segment.touches(self, cell: Cell) -> Bool {
   @side_of(low_x, cell.north()) >= 0 and @side_of(high_x, cell.south) <= 0
 }
 
+// How far north of the other segment this one is at x, times both their runs.
+pub spec fn Segment.height_over(self, other: Segment, x: Coordinate) -> Int {
+  other.side_of(x, 0) * @run() - @side_of(x, 0) * other.run()
+}
+
+pub spec fn Segment.precedes(self, other: Segment, x: Coordinate) -> Bool {
+  height = @height_over(other, x)
+  height < 0 or (height == 0 and @rise() * other.run() < other.rise() * @run())
+}
+
+// Between the two meridians, whatever is on or north of the other is on or north of this one too.
+pub spec fn Segment.stays_under(self, other: Segment, west: Int, east: Int) -> Bool {
+  every point: Point {
+    if west <= point.x < east and other.passes_under(point) { @passes_under(point) }
+  }
+}
+
 // This is negative if the segment is south of the other at x, positive if north, and 0 if they
 // meet.
 pub fn Segment.compare_at(self, other: Segment, x: Coordinate) -> i128 {
   require @spans(x) and other.spans(x)
+  claim (result < 0) == (@height_over(other, x) < 0)
+  claim (result > 0) == (@height_over(other, x) > 0)
+
+  proof far_apart(self, other, x)
+  proof far_apart(other, self, x)
 
   // Most pairs are far apart, and need no division.
   if @highest() < other.lowest() { return -1 }
@@ -48,6 +72,7 @@ pub fn Segment.compare_at(self, other: Segment, x: Coordinate) -> i128 {
 // Orders segments from south to north at x. If they meet there, it goes by where they're heading.
 pub fn Segment.is_south_of(self, other: Segment, x: Coordinate) -> Bool {
   require @spans(x) and other.spans(x)
+  claim result == @precedes(other, x)
 
   order = @compare_at(other, x)
   if order != 0 { return order < 0 }
@@ -57,7 +82,11 @@ pub fn Segment.is_south_of(self, other: Segment, x: Coordinate) -> Bool {
 // Returns a number with the sign of a/b - c/d. The whole parts go first, since a * d may not fit.
 fn compare_fractions(a: i128, b: Int, c: i128, d: Int) -> i128 {
   require b > 0 and d > 0
+  claim (result < 0) == (a * d < c * b)
+  claim (result > 0) == (a * d > c * b)
 
   difference = a.floor_div(b) - c.floor_div(d)
+  proof mixed_numbers(a.floor_div(b), a.floor_mod(b), b, c.floor_div(d), c.floor_mod(d), d)
+  proof mixed_numbers(c.floor_div(d), c.floor_mod(d), d, a.floor_div(b), a.floor_mod(b), b)
   if difference != 0 { difference } else { a.floor_mod(b) * d - c.floor_mod(d) * b }
 }

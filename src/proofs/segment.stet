@@ -1,0 +1,78 @@
+part of segment
+
+// A segment stays between the latitudes of its ends.
+proof fn between_ends(line: Segment, x: Coordinate) {
+  require line.spans(x)
+  claim line.lowest() * line.run() <= -line.side_of(x, 0) <= line.highest() * line.run()
+}
+
+proof fn far_apart(a: Segment, b: Segment, x: Coordinate) {
+  require a.spans(x), b.spans(x)
+  claim if a.highest() < b.lowest() { a.height_over(b, x) < 0 }
+
+  between_ends(a, x)
+  between_ends(b, x)
+  fractions_chain(-a.side_of(x, 0), a.run(), a.highest(), 1, -b.side_of(x, 0), b.run())
+}
+
+// The order of the fractions a/b, c/d and e/f is transitive.
+proof fn fractions_chain(a: Int, b: Int, c: Int, d: Int, e: Int, f: Int) {
+  require b > 0, d > 0, f > 0
+  claim if a * d <= c * b and c * f <= e * d { a * f <= e * b }
+  claim if a * d < c * b and c * f <= e * d { a * f < e * b }
+  claim if a * d <= c * b and c * f < e * d { a * f < e * b }
+}
+
+pub proof fn order_is_transitive(a: Segment, b: Segment, c: Segment, x: Coordinate) {
+  require a.spans(x), b.spans(x), c.spans(x)
+  claim if not b.precedes(a, x) and not c.precedes(b, x) { not c.precedes(a, x) }
+
+  fractions_chain(-a.side_of(x, 0), a.run(), -b.side_of(x, 0), b.run(), -c.side_of(x, 0), c.run())
+  fractions_chain(a.rise(), a.run(), b.rise(), b.run(), c.rise(), c.run())
+}
+
+// Straight lines that are in order at two meridians are in order between them.
+pub proof fn in_order_between(lower: Segment, upper: Segment, first: Coordinate, last: Coordinate) {
+  require lower.spans(first), lower.spans(last)
+  claim if lower.height_over(upper, first) <= 0 and lower.height_over(upper, last) <= 0 {
+    lower.stays_under(upper, first, last + 1)
+  }
+
+  if lower.height_over(upper, first) > 0 or lower.height_over(upper, last) > 0 { return }
+  prove every point: Point {
+    if first <= point.x <= last and upper.passes_under(point) { lower.passes_under(point) }
+  } by {
+    height_is_linear(lower, upper, first, point.x, last)
+    fractions_chain(
+      -lower.side_of(point.x, 0),
+      lower.run(),
+      -upper.side_of(point.x, 0),
+      upper.run(),
+      point.y,
+      1,
+    )
+  }
+}
+
+proof fn height_is_linear(
+  a: Segment,
+  b: Segment,
+  first: Coordinate,
+  x: Coordinate,
+  last: Coordinate,
+) {
+  require first <= x <= last
+  claim a.height_over(b, x) <= max(a.height_over(b, first), a.height_over(b, last))
+
+  slope = a.rise() * b.run() - b.rise() * a.run()
+  prove a.height_over(b, x) == a.height_over(b, first) + (x - first) * slope
+  prove a.height_over(b, last) == a.height_over(b, x) + (last - x) * slope
+}
+
+// Of m + r/b and n + s/d, the one with the smaller whole part is smaller.
+proof fn mixed_numbers(m: Int, r: Int, b: Int, n: Int, s: Int, d: Int) {
+  require 0 <= r < b, 0 <= s < d
+  claim if m < n { (m * b + r) * d < (n * d + s) * b }
+
+  fractions_chain(m * b + r, b, n, 1, n * d + s, d)
+}
