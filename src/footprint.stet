@@ -50,5 +50,9 @@ pub spec fn is_in_layer(edges: [Edge], layer: Layer, point: Point) -> Bool {
 }
 
 pub spec fn is_in_ring(edges: [Edge], ring: Ring, point: Point) -> Bool {
-  edges.count(edge => edge.ring == ring and edge.segment.passes_under(point)) % 2 == 1
+  count_under(edges, ring, point) % 2 == 1
+}
+
+pub spec fn count_under(edges: [Edge], ring: Ring, point: Point) -> Int {
+  edges.count(edge => edge.ring == ring and edge.segment.passes_under(point))
 }

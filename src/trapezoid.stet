@@ -21,3 +21,7 @@ pub fn Trapezoid.overlaps(self, cell: Cell) -> Bool {
   (@floor.side_of(west, top) >= 0 or @floor.side_of(east - 1, top) >= 0)
     and (@ceiling.side_of(west, cell.south) < 0 or @ceiling.side_of(east - 1, cell.south) < 0)
 }
+
+pub spec fn any_holds(ground: [Trapezoid], point: Point) -> Bool {
+  any trapezoid in ground { trapezoid.holds(point) }
+}

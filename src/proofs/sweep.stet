@@ -1,0 +1,145 @@
+part of sweep
+
+// The stack's edges have all begun by x, and from there on they bound the same rings as `edges`.
+spec fn stands_for(stack: [Edge], edges: [Edge], x: Coordinate) -> Bool {
+  (every edge in stack { edge.segment.west.x <= x }) and every point: Point {
+    every ring: Ring {
+      point.x < x or count_under(stack, ring, point) == count_under(edges, ring, point)
+    }
+  }
+}
+
+spec fn is_in_order(stack: [Edge], x: Coordinate) -> Bool {
+  (every edge in stack { edge.segment.spans(x) })
+    and every i in 1..stack.size { not stack[i].segment.precedes(stack[i - 1].segment, x) }
+}
+
+spec fn is_stacked(stack: [Edge], west: Int, east: Int) -> Bool {
+  (every edge in stack { edge.segment.west.x <= west and east <= edge.segment.east.x })
+    and every i in 1..stack.size {
+      stack[i - 1].segment.stays_under(stack[i].segment, west, east)
+    }
+}
+
+// Everything is below the edge after the last, and nothing is below the one before the first.
+spec fn is_below(stack: [Edge], at: Int, point: Point) -> Bool {
+  at >= stack.size or (at >= 0 and not stack[at].segment.passes_under(point))
+}
+
+// These are the rings that you're inside after crossing those edges.
+spec fn are_entered(inside: [Ring], crossed: [Edge]) -> Bool {
+  every ring: Ring {
+    inside.has(ring) == (crossed.count(edge => edge.ring == ring) % 2 == 1)
+  }
+}
+
+spec fn covers(inside: [Ring], layer: Layer) -> Bool {
+  any ring in inside {
+    ring.layer == layer and ring.is_outer() and not any hole in inside { hole.is_hole_in(ring) }
+  }
+}
+
+proof fn both_grow(stack: [Edge], edges: [Edge], edge: Edge, x: Coordinate) {
+  require stands_for(stack, edges, x), edge.segment.west.x <= x
+  claim stands_for(stack + [edge], edges + [edge], x)
+}
+
+proof fn order_is_ignored(a: [Edge], b: [Edge]) {
+  require is_permutation(a, b)
+  claim every point: Point {
+    every ring: Ring { count_under(a, ring, point) == count_under(b, ring, point) }
+  }
+}
+
+// In a strip, the edges that have ended or not yet begun make no difference.
+proof fn stack_decides(
+  edges: [Edge],
+  waiting: [Edge],
+  started: Int,
+  stack: [Edge],
+  west: Coordinate,
+  east: Int,
+) {
+  require is_permutation(waiting, edges), 0 <= started <= waiting.size
+  require stands_for(stack, waiting[..started], west)
+  require every edge in waiting[started..] { east <= edge.segment.west.x }
+  claim every point: Point {
+    if west <= point.x < east { is_usable(stack, point) == is_usable(edges, point) }
+  }
+
+  order_is_ignored(waiting, edges)
+  prove every point: Point {
+    every ring: Ring {
+      if west <= point.x < east {
+        count_under(stack, ring, point) == count_under(edges, ring, point)
+      }
+    }
+  } by {
+    prove count_under(waiting[started..], ring, point) == 0
+  }
+}
+
+// The edges under a point are those from the bottom of the stack up to the gap that it's in.
+proof fn edges_under(stack: [Edge], west: Int, east: Int, gap: Int, point: Point) {
+  require is_stacked(stack, west, east), west <= point.x < east, 0 <= gap <= stack.size
+  require is_below(stack, gap, point), not is_below(stack, gap - 1, point)
+  claim every ring: Ring {
+    count_under(stack, ring, point) == stack[..gap].count(edge => edge.ring == ring)
+  }
+
+  prove every i in 0..gap { stack[i].segment.passes_under(point) } by {
+    below_all(stack, west, east, i, gap - 1, point)
+  }
+
+  prove every i in gap..stack.size { not stack[i].segment.passes_under(point) } by {
+    below_all(stack, west, east, gap, i, point)
+  }
+
+  prove every ring: Ring { count_under(stack[gap..], ring, point) == 0 }
+  prove every ring: Ring {
+    count_under(stack[..gap], ring, point) == stack[..gap].count(edge => edge.ring == ring)
+  }
+}
+
+proof fn below_all(stack: [Edge], west: Int, east: Int, low: Int, high: Int, point: Point) {
+  require is_stacked(stack, west, east), west <= point.x < east, 0 <= low <= high < stack.size
+  claim if is_below(stack, low, point) { is_below(stack, high, point) }
+
+  if low < high { below_all(stack, west, east, low, high - 1, point) }
+}
+
+// The rings that were entered on the way up to a gap say whether each of its points is usable.
+proof fn gap_is_uniform(stack: [Edge], west: Int, east: Int, gap: Int, inside: [Ring]) {
+  require is_stacked(stack, west, east), 0 <= gap <= stack.size, are_entered(inside, stack[..gap])
+  claim every point: Point {
+    if west <= point.x < east
+        and is_below(stack, gap, point)
+        and not is_below(stack, gap - 1, point) {
+      is_usable(stack, point) == (covers(inside, :outline) and not covers(inside, :cloud))
+    }
+  } by {
+    edges_under(stack, west, east, gap, point)
+    same_rings(stack, inside, :outline, point)
+    same_rings(stack, inside, :cloud, point)
+  }
+}
+
+proof fn same_rings(stack: [Edge], inside: [Ring], layer: Layer, point: Point) {
+  require every ring: Ring { inside.has(ring) == is_in_ring(stack, ring, point) }
+  claim covers(inside, layer) == is_in_layer(stack, layer, point)
+}
+
+proof fn can_be_sorted(stack: [Edge], x: Coordinate) {
+  require every edge in stack { edge.segment.spans(x) }
+  claim every a in stack {
+    every b in stack {
+      every c in stack {
+        if a.segment.precedes(c.segment, x) {
+          a.segment.precedes(b.segment, x) or b.segment.precedes(c.segment, x)
+        }
+      }
+    }
+  } by {
+    segment.order_is_transitive(c.segment, b.segment, a.segment, x)
+  }
+}
