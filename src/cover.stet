@@ -1,8 +1,8 @@
 // Turns a scene's edges into its list of cells.
 import ./area
-import ./footprint { Edge }
+import ./footprint { Edge, is_usable }
 import ./grid { Cell, Level, Point }
-import ./patch { Patch, are_apart }
+import ./patch { Patch, any_covers, are_apart }
 import ./plan { Budget }
 
 pub data Listed { cell: Cell, is_full: Bool }
@@ -10,6 +10,13 @@ pub data Cover { cells: List<Listed>, usable_km2: F64 }
 
 // A scene with no usable ground has no cells.
 pub fn Cover.of(edges: [Edge], budget: Budget, max_level: Level) -> Cover {
+  // Every usable point on the map is in one of the cells.
+  claim every point: Point {
+    if grid.world.holds(point) and is_usable(edges, point) {
+      any listed in result.cells { listed.cell.holds(point) }
+    }
+  }
+
   // The cells never exceed the budget.
   claim result.cells.size <= budget
 
@@ -33,16 +40,23 @@ pub fn Cover.of(edges: [Edge], budget: Budget, max_level: Level) -> Cover {
 // Makes the planned splits. It keeps to the budget itself, so that the plan needn't be trusted.
 fn refined(take root: Patch, splits: Set<Cell>, budget: Budget, max_level: Level) -> List<Patch> {
   claim result.size <= budget and are_apart(result)
+  claim every patch in result { patch.scene == (old root).scene }
+  claim every point: Point {
+    if (old root).needs(point) { any_covers(result, point) }
+  }
 
   var patches: List<Patch> = [root], at = 0
   while at < patches.size {
     invariant patches.size <= budget and are_apart(patches)
+    invariant every patch in patches { patch.scene == (old root).scene }
+    invariant every point: Point {
+      if (old root).needs(point) { any_covers(patches, point) }
+    }
 
     if splits.has(patches[at].cell) and patches[at].cell.level < max_level {
       parts = patches[at].parts(max_level)
       if patches.size - 1 + parts.size <= budget {
-        _ = patches.swap_remove(at)
-        patches.append(parts)
+        swap_in(edit patches, at, parts)
         continue
       }
     }
@@ -51,6 +65,19 @@ fn refined(take root: Patch, splits: Set<Cell>, budget: Budget, max_level: Level
   }
 
   patches
+}
+
+// Replaces one patch with its parts.
+fn swap_in(edit patches: List<Patch>, at: Size, take parts: List<Patch>) {
+  claim every point: Point {
+    if (any i, patch in old patches { i != at and patch.cell.holds(point) })
+        or any_covers(old parts, point) {
+      any_covers(patches, point)
+    }
+  }
+
+  _ = patches.swap_remove(at)
+  patches.append(parts)
 }
 
 // These are in square kilometers, for one scene or for many.

@@ -1,19 +1,36 @@
 // A patch is the part of a scene that's in one cell. Dividing it takes no look at the rest.
 import ./area
-import ./footprint { Edge }
+import ./footprint { Edge, is_usable }
 import ./grid { Cell, Level, Point }
 import ./segment { Segment }
 import ./sweep
-import ./trapezoid { Trapezoid }
+import ./trapezoid { Trapezoid, any_holds }
 
-pub type Patch { pub readonly cell: Cell, ground: List<Trapezoid>, borders: List<Segment> }
+pub type Patch {
+  pub readonly cell: Cell,
+  ground: List<Trapezoid>,
+  borders: List<Segment>,
+  pub readonly scene: ProofOnly<List<Edge>>,
+}
+  // Inside the cell, the ground is just what's usable of the whole scene.
+  claim every point: Point {
+    if @cell.holds(point) { any_holds(@ground, point) == is_usable(@scene, point) }
+  }
 
 pub fn Patch.whole(edges: [Edge]) -> Patch {
+  claim result.scene == edges and result.cell == grid.world
+
   Patch {
     cell: grid.world,
     ground: sweep.usable_ground(edges),
     borders: edges.map(edge => edge.segment),
+    scene: proof_only(edges),
   }
+}
+
+// The point is usable, and it's this patch that covers it.
+pub spec fn Patch.needs(self, point: Point) -> Bool {
+  @cell.holds(point) and is_usable(@scene, point)
 }
 
 pub fn Patch.usable_km2(self) -> F64 { area.within(@ground, @cell) }
@@ -27,12 +44,23 @@ pub fn Patch.is_full(self) -> Bool {
 // Returns the smallest cell that has all of this one's usable ground, or none if there's no such
 // ground. That's always worth having, since it takes no more of the budget.
 pub fn Patch.tightened(take self, max_level: Level) -> Patch? {
-  claim if result is some(tight) { tight.cell.is_within(old @cell) }
+  claim if result is some(tight) {
+    tight.cell.is_within(old @cell) and tight.scene == old @scene
+  }
+
+  claim every point: Point {
+    if (old self).needs(point) { result is some(tight) and tight.cell.holds(point) }
+  }
 
   if @ground.is_empty() { return none }
 
   var patch = self
   while patch.cell.level < max_level {
+    invariant patch.cell.is_within(old @cell) and patch.scene == old @scene
+    invariant every point: Point {
+      if (old self).needs(point) { patch.cell.holds(point) }
+    }
+
     [only] = patch.used_quarters() else break
     patch = patch.narrowed(only)
   }
@@ -43,7 +71,11 @@ pub fn Patch.tightened(take self, max_level: Level) -> Patch? {
 // Returns the cells that can take this one's place: each quarter that's needed, tightened.
 pub fn Patch.parts(self, max_level: Level) -> List<Patch> {
   require @cell.level < max_level
-  claim every part in result { part.cell.is_within(@cell) }
+  claim every part in result { part.cell.is_within(@cell) and part.scene == @scene }
+  claim every point: Point {
+    if @needs(point) { any_covers(result, point) }
+  }
+
   claim are_apart(result)
 
   var parts = List<Patch>()
@@ -55,14 +87,25 @@ pub fn Patch.parts(self, max_level: Level) -> List<Patch> {
 }
 
 fn Patch.used_quarters(self) -> List<Cell> {
+  claim every quarter in result { quarter.is_within(@cell) }
+  claim every point: Point {
+    if @needs(point) {
+      any quarter in result { quarter.holds(point) }
+    }
+  }
+
   @cell.quarters().filter(quarter => @ground.any(trapezoid => trapezoid.overlaps(quarter)))
 }
 
 fn Patch.narrowed(self, cell: Cell) -> Patch {
+  proved require cell.is_within(@cell)
+  claim result.cell == cell and result.scene == @scene
+
   Patch {
     cell,
     ground: @ground.filter(trapezoid => trapezoid.overlaps(cell)),
     borders: @borders.filter(segment => segment.touches(cell)),
+    scene: @scene,
   }
 }
 
@@ -70,4 +113,8 @@ pub spec fn are_apart(patches: [Patch]) -> Bool {
   every j in 0..patches.size {
     every i in 0..j { patches[i].cell.is_apart_from(patches[j].cell) }
   }
+}
+
+pub spec fn any_covers(patches: [Patch], point: Point) -> Bool {
+  any patch in patches { patch.cell.holds(point) }
 }

@@ -14,6 +14,14 @@ pub fn Trapezoid.holds(self, point: Point) -> Bool {
 
 // Returns true if the two share some ground. Sharing a border isn't enough.
 pub fn Trapezoid.overlaps(self, cell: Cell) -> Bool {
+  claim every point: Point {
+    if @holds(point) and cell.holds(point) { result }
+  } by {
+    (first, last) = (max(@west, cell.west), min(@east, cell.east()) - 1)
+    segment.corners_bound_side(@floor, first, cell.south, last, cell.north() - 1, point)
+    segment.corners_bound_side(@ceiling, first, cell.south, last, cell.north() - 1, point)
+  }
+
   (west, east) = (max(@west, cell.west), min(@east, cell.east()))
   if west >= east { return false }
 

@@ -76,3 +76,17 @@ proof fn mixed_numbers(m: Int, r: Int, b: Int, n: Int, s: Int, d: Int) {
 
   fractions_chain(m * b + r, b, n, 1, n * d + s, d)
 }
+
+// No point of a box is further to either side of a line than its corners are.
+pub proof fn corners_bound_side(
+  line: Segment,
+  west: Coordinate,
+  south: Coordinate,
+  east: Coordinate,
+  north: Coordinate,
+  point: Point,
+) {
+  require west <= point.x <= east, south <= point.y <= north
+  claim line.side_of(point.x, point.y) <= max(line.side_of(west, north), line.side_of(east, north))
+  claim line.side_of(point.x, point.y) >= min(line.side_of(west, south), line.side_of(east, south))
+}
