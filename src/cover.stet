@@ -1,6 +1,6 @@
 // Turns a scene's edges into its list of cells.
 import ./area
-import ./footprint { Edge, is_usable }
+import ./footprint { Edge, is_clear, is_usable }
 import ./grid { Cell, Level, Point }
 import ./patch { Patch, any_covers, are_apart }
 import ./plan { Budget }
@@ -15,6 +15,11 @@ pub fn Cover.of(edges: [Edge], budget: Budget, max_level: Level) -> Cover {
     if grid.world.holds(point) and is_usable(edges, point) {
       any listed in result.cells { listed.cell.holds(point) }
     }
+  }
+
+  // A cell is marked full only if it avoids all clouds and edges.
+  claim every listed in result.cells {
+    if listed.is_full { is_clear(edges, listed.cell) }
   }
 
   // The cells never exceed the budget.

@@ -1,6 +1,6 @@
 // A scene's outline and clouds, as edges on the flat map, and what it means to be usable.
 import ./date_line
-import ./grid { Point }
+import ./grid { Cell, Point }
 import ./segment { Segment }
 
 // The first ring is the outer one, and any others are holes in it.
@@ -38,6 +38,12 @@ fn layer_edges(layer: Layer, polygons: [Polygon]) -> List<Edge> {
 // A point is usable if it's in a polygon of the outline, and in no cloud.
 pub spec fn is_usable(edges: [Edge], point: Point) -> Bool {
   is_in_layer(edges, :outline, point) and not is_in_layer(edges, :cloud, point)
+}
+
+// No edge of the outline or of a cloud reaches the cell, and it's on the usable side of them all.
+pub spec fn is_clear(edges: [Edge], cell: Cell) -> Bool {
+  is_usable(edges, Point { x: cell.west, y: cell.south })
+    and every edge in edges { edge.segment.avoids(cell) }
 }
 
 pub spec fn is_in_layer(edges: [Edge], layer: Layer, point: Point) -> Bool {

@@ -9,6 +9,9 @@ import ./scene { Scene }
 pub data Listing { id: Text, full_count: Size, partial_count: Size, areas: Areas, line: Text }
 
 pub fn Listing.of(scene: Scene, default_budget: Budget, max_level: Level) -> Listing {
+  // A scene's own budget comes before the command line's.
+  claim result.full_count + result.partial_count <= (scene.budget else default_budget)
+
   budget = scene.budget else default_budget
   cover = Cover.of(footprint.edges_of(scene.outline, scene.clouds), budget, max_level)
   areas = cover.areas()

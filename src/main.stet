@@ -8,6 +8,9 @@ import ./listing { Listing }
 import ./plan { Budget }
 import ./report { Report }
 
+// The only way that a file changes is by a save, which is all or nothing.
+claim never uses files except [files.read, io.save_with]
+
 // Lists each scene of a GeoJSON catalog as grid cells, and reports how much the cells overstate it.
 data Options {
   catalog: cli.FileOrDash,  // a FeatureCollection, or a Feature on each line; - is standard input

@@ -1,6 +1,6 @@
 // A patch is the part of a scene that's in one cell. Dividing it takes no look at the rest.
 import ./area
-import ./footprint { Edge, is_usable }
+import ./footprint { Edge, is_clear, is_usable }
 import ./grid { Cell, Level, Point }
 import ./segment { Segment }
 import ./sweep
@@ -16,6 +16,8 @@ pub type Patch {
   claim every point: Point {
     if @cell.holds(point) { any_holds(@ground, point) == is_usable(@scene, point) }
   }
+  // No edge that reaches the cell has been dropped.
+  claim every edge in @scene { edge.segment.avoids(@cell) or @borders.has(edge.segment) }
 
 pub fn Patch.whole(edges: [Edge]) -> Patch {
   claim result.scene == edges and result.cell == grid.world
@@ -37,6 +39,8 @@ pub fn Patch.usable_km2(self) -> F64 { area.within(@ground, @cell) }
 
 // A cell that no edge touches is all alike, so one corner says whether it's usable.
 pub fn Patch.is_full(self) -> Bool {
+  claim if result { is_clear(@scene, @cell) }
+
   corner = Point { x: @cell.west, y: @cell.south }
   @borders.is_empty() and @ground.any(trapezoid => trapezoid.holds(corner))
 }
@@ -100,6 +104,12 @@ fn Patch.used_quarters(self) -> List<Cell> {
 fn Patch.narrowed(self, cell: Cell) -> Patch {
   proved require cell.is_within(@cell)
   claim result.cell == cell and result.scene == @scene
+
+  prove every edge in @scene {
+    if edge.segment.avoids(@cell) { edge.segment.avoids(cell) }
+  } by {
+    segment.avoids_inner(edge.segment, @cell, cell)
+  }
 
   Patch {
     cell,

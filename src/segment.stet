@@ -27,8 +27,28 @@ pub spec fn Segment.passes_under(self, point: Point) -> Bool {
   @spans(point.x) and @side_of(point.x, point.y) >= 0
 }
 
+pub spec data Fraction { top: Int, bottom: Int }
+
+// The point that's this fraction of the way along the segment is in the cell, or on its border.
+pub spec fn Segment.is_in_at(self, cell: Cell, way: Fraction) -> Bool {
+  x = @west.x * way.bottom + @run() * way.top
+  y = @west.y * way.bottom + @rise() * way.top
+  0 <= way.top <= way.bottom
+    and way.bottom > 0
+    and cell.west * way.bottom <= x <= cell.east() * way.bottom
+    and cell.south * way.bottom <= y <= cell.north() * way.bottom
+}
+
+pub spec fn Segment.avoids(self, cell: Cell) -> Bool {
+  opaque
+  every way: Fraction { not @is_in_at(cell, way) }
+}
+
 // Returns true if any of the segment is in the cell, or on its border.
 pub fn Segment.touches(self, cell: Cell) -> Bool {
+  claim result or @avoids(cell)
+
+  proof separated(self, cell)
   if @east.x < cell.west or @west.x > cell.east() { return false }
   if @highest() < cell.south or @lowest() > cell.north() { return false }
 

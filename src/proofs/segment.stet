@@ -90,3 +90,66 @@ pub proof fn corners_bound_side(
   claim line.side_of(point.x, point.y) <= max(line.side_of(west, north), line.side_of(east, north))
   claim line.side_of(point.x, point.y) >= min(line.side_of(west, south), line.side_of(east, south))
 }
+
+// A segment avoids a cell if one of the cell's sides, or its own line, lies between them.
+spec fn is_separated(line: Segment, cell: Cell) -> Bool {
+  (low_x, high_x) = if line.rise() >= 0 {
+    (cell.west, cell.east())
+  } else {
+    (cell.east(), cell.west)
+  }
+
+  line.east.x < cell.west
+    or line.west.x > cell.east()
+    or line.highest() < cell.south
+    or line.lowest() > cell.north()
+    or line.side_of(low_x, cell.north()) < 0
+    or line.side_of(high_x, cell.south) > 0
+}
+
+proof fn separated(line: Segment, cell: Cell) {
+  claim if is_separated(line, cell) { line.avoids(cell) }
+
+  prove every way: Fraction {
+    if line.is_in_at(cell, way) { not is_separated(line, cell) }
+  } by {
+    on_the_way(line.west.x, line.run(), cell.west, cell.east(), way)
+    on_the_way(line.west.y, line.rise(), cell.south, cell.north(), way)
+    (west, east) = (cell.west - line.west.x, cell.east() - line.west.x)
+    (south, north) = (cell.south - line.west.y, cell.north() - line.west.y)
+    between_corners(line.run(), line.rise(), west, south, east, north, way)
+  }
+}
+
+// If a value on the way from `start` is in a range, the range isn't beyond either end.
+proof fn on_the_way(start: Int, step: Int, low: Int, high: Int, way: Fraction) {
+  require 0 <= way.top <= way.bottom, way.bottom > 0
+  require low * way.bottom <= start * way.bottom + step * way.top <= high * way.bottom
+  claim low <= max(start, start + step) and min(start, start + step) <= high
+}
+
+// A line from the origin that has a point in a box has a corner of the box on each side.
+proof fn between_corners(
+  run: Int,
+  rise: Int,
+  west: Int,
+  south: Int,
+  east: Int,
+  north: Int,
+  way: Fraction,
+) {
+  require run >= 0, way.bottom > 0
+  require west * way.bottom <= run * way.top <= east * way.bottom
+  require south * way.bottom <= rise * way.top <= north * way.bottom
+  claim if rise >= 0 { north * run >= west * rise and south * run <= east * rise }
+  claim if rise < 0 { north * run >= east * rise and south * run <= west * rise }
+}
+
+pub proof fn avoids_inner(line: Segment, outer: Cell, inner: Cell) {
+  require inner.is_within(outer)
+  claim if line.avoids(outer) { line.avoids(inner) }
+
+  prove every way: Fraction {
+    if line.is_in_at(inner, way) { line.is_in_at(outer, way) }
+  }
+}
