@@ -30,11 +30,10 @@ pub fn within(ground: [Trapezoid], cell: Cell) -> F64 {
   ground.sum(trapezoid => {
     (west, east) = (max(trapezoid.west, cell.west), min(trapezoid.east, cell.east()))
     if west >= east { return 0.0 }
-    band(
-      east - west,
-      mean_sine(trapezoid.floor, west, east, cell),
-      mean_sine(trapezoid.ceiling, west, east, cell),
-    )
+
+    // In a sliver, rounding can put the ceiling a hair below the floor.
+    floor = mean_sine(trapezoid.floor, west, east, cell)
+    band(east - west, floor, max(floor, mean_sine(trapezoid.ceiling, west, east, cell)))
   })
 }
 

@@ -52,3 +52,25 @@ test "a scene that's all cloud has no cells" {
   cover = cover_of(box(1, 1, 2, 2), [box(0, 0, 3, 3)], 8)
   expect cover.cells.is_empty() and cover.areas().overstatement() is none
 }
+
+// These reach the poles, both names of the date line, and edges of exactly half a turn or a whole
+// one.
+type Meridian = Int where -4 <= it <= 4
+type Parallel = Int where -2 <= it <= 2
+
+test "any ring that the reader accepts has cells at least as large as its usable area" (
+  corners: [(Meridian, Parallel); 6],
+  budget: TestBudget,
+) {
+  // The second size is a few units, so that edges cross between one whole number and the next.
+  size = each(45.0, 1e-12)
+  outline = sketches.polygon(corners.map(((x, y)) => (F64(2 * x) * size, F64(y) * size)))
+  areas = cover_of(outline, [], budget).areas()
+  expect 0 <= areas.usable <= areas.listed + 1e-6
+}
+
+test "rounding doesn't give a sliver a negative area" {
+  (east, north) = (F64(each(1..=8)) / 1e9, 89.9999 + F64(each(0..8)) / 1e9)
+  sliver = sketches.polygon([(0, 89.9999), (east, north), (east, north + 1e-9)])
+  expect cover_of(sliver, [], 1).areas().usable >= 0
+}

@@ -50,6 +50,14 @@ test "no way to spend a small budget leaves less area, or as little with fewer c
   expect_best(sketch, budget, each(9, 24))
 }
 
+type LargeBudget = Int where 1 <= it <= 300
+
+// A cover would skip the splits that don't fit, and so hide this mistake.
+test "a plan fits its budget" (sketch: Sketch, budget: LargeBudget) {
+  root = Patch.whole(sketch.edges()).tightened(24) else return
+  expect following(cells_to_split(root, budget, 24), root, 24).cell_count <= budget
+}
+
 test "the last spare cell goes to a small cell, if no larger one can use it" {
   outline = sketches.Shape { outer: [(3, 1), (1, 7), (2, 4), (0, 0), (0, 0)], holes: [] }
   expect_best(Sketch { place: :on_date_line, outline, more_outline: none, clouds: [] }, 4, 24)
