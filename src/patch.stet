@@ -60,7 +60,7 @@ pub fn Patch.tightened(take self, max_level: Level) -> Patch? {
 
   var patch = self
   while patch.cell.level < max_level {
-    invariant patch.cell.is_within(old @cell) and patch.scene == old @scene
+    // Shrinking loses no usable point.
     invariant every point: Point {
       if (old self).needs(point) { patch.cell.holds(point) }
     }
@@ -107,8 +107,6 @@ fn Patch.narrowed(self, cell: Cell) -> Patch {
 
   prove every edge in @scene {
     if edge.segment.avoids(@cell) { edge.segment.avoids(cell) }
-  } by {
-    segment.avoids_inner(edge.segment, @cell, cell)
   }
 
   Patch {

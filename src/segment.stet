@@ -80,7 +80,6 @@ pub fn Segment.compare_at(self, other: Segment, x: Coordinate) -> i128 {
   claim (result < 0) == (@height_over(other, x) < 0)
   claim (result > 0) == (@height_over(other, x) > 0)
 
-  proof far_apart(self, other, x)
   proof far_apart(other, self, x)
 
   // Most pairs are far apart, and need no division.

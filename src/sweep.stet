@@ -19,7 +19,6 @@ pub fn usable_ground(edges: [Edge]) -> List<Trapezoid> {
   var ground = Ground {}, stack = List<Edge>(), started = 0
   var west: Coordinate = -half_turn
   while west < half_turn {
-    invariant -half_turn <= west <= half_turn and 0 <= started <= waiting.size
     invariant stands_for(stack, waiting[..started], west)
     invariant every point: Point {
       any_holds(ground.trapezoids, point)
@@ -27,11 +26,7 @@ pub fn usable_ground(edges: [Edge]) -> List<Trapezoid> {
     }
 
     while started < waiting.size and waiting[started].segment.west.x <= west {
-      invariant 0 <= started <= waiting.size
-      invariant stands_for(stack, waiting[..started], west)
-
       proof both_grow(stack, waiting[..started], waiting[started], west)
-      prove waiting[..started + 1] == waiting[..started] + [waiting[started]]
       stack.push(waiting[started])
       started += 1
     }

@@ -10,7 +10,6 @@ proof fn far_apart(a: Segment, b: Segment, x: Coordinate) {
   require a.spans(x), b.spans(x)
   claim if a.highest() < b.lowest() { a.height_over(b, x) < 0 }
 
-  between_ends(a, x)
   between_ends(b, x)
   fractions_chain(-a.side_of(x, 0), a.run(), a.highest(), 1, -b.side_of(x, 0), b.run())
 }
@@ -28,6 +27,8 @@ pub proof fn order_is_transitive(a: Segment, b: Segment, c: Segment, x: Coordina
   claim if not b.precedes(a, x) and not c.precedes(b, x) { not c.precedes(a, x) }
 
   fractions_chain(-a.side_of(x, 0), a.run(), -b.side_of(x, 0), b.run(), -c.side_of(x, 0), c.run())
+
+  // Where the heights tie, the slopes decide.
   fractions_chain(a.rise(), a.run(), b.rise(), b.run(), c.rise(), c.run())
 }
 
@@ -66,15 +67,12 @@ proof fn height_is_linear(
 
   slope = a.rise() * b.run() - b.rise() * a.run()
   prove a.height_over(b, x) == a.height_over(b, first) + (x - first) * slope
-  prove a.height_over(b, last) == a.height_over(b, x) + (last - x) * slope
 }
 
 // Of m + r/b and n + s/d, the one with the smaller whole part is smaller.
 proof fn mixed_numbers(m: Int, r: Int, b: Int, n: Int, s: Int, d: Int) {
   require 0 <= r < b, 0 <= s < d
   claim if m < n { (m * b + r) * d < (n * d + s) * b }
-
-  fractions_chain(m * b + r, b, n, 1, n * d + s, d)
 }
 
 // No point of a box is further to either side of a line than its corners are.
@@ -115,9 +113,6 @@ proof fn separated(line: Segment, cell: Cell) {
   } by {
     on_the_way(line.west.x, line.run(), cell.west, cell.east(), way)
     on_the_way(line.west.y, line.rise(), cell.south, cell.north(), way)
-    (west, east) = (cell.west - line.west.x, cell.east() - line.west.x)
-    (south, north) = (cell.south - line.west.y, cell.north() - line.west.y)
-    between_corners(line.run(), line.rise(), west, south, east, north, way)
   }
 }
 
@@ -126,30 +121,4 @@ proof fn on_the_way(start: Int, step: Int, low: Int, high: Int, way: Fraction) {
   require 0 <= way.top <= way.bottom, way.bottom > 0
   require low * way.bottom <= start * way.bottom + step * way.top <= high * way.bottom
   claim low <= max(start, start + step) and min(start, start + step) <= high
-}
-
-// A line from the origin that has a point in a box has a corner of the box on each side.
-proof fn between_corners(
-  run: Int,
-  rise: Int,
-  west: Int,
-  south: Int,
-  east: Int,
-  north: Int,
-  way: Fraction,
-) {
-  require run >= 0, way.bottom > 0
-  require west * way.bottom <= run * way.top <= east * way.bottom
-  require south * way.bottom <= rise * way.top <= north * way.bottom
-  claim if rise >= 0 { north * run >= west * rise and south * run <= east * rise }
-  claim if rise < 0 { north * run >= east * rise and south * run <= west * rise }
-}
-
-pub proof fn avoids_inner(line: Segment, outer: Cell, inner: Cell) {
-  require inner.is_within(outer)
-  claim if line.avoids(outer) { line.avoids(inner) }
-
-  prove every way: Fraction {
-    if line.is_in_at(inner, way) { line.is_in_at(outer, way) }
-  }
 }

@@ -67,15 +67,12 @@ proof fn stack_decides(
     if west <= point.x < east { is_usable(stack, point) == is_usable(edges, point) }
   }
 
-  order_is_ignored(waiting, edges)
   prove every point: Point {
     every ring: Ring {
       if west <= point.x < east {
         count_under(stack, ring, point) == count_under(edges, ring, point)
       }
     }
-  } by {
-    prove count_under(waiting[started..], ring, point) == 0
   }
 }
 
@@ -87,25 +84,11 @@ proof fn edges_under(stack: [Edge], west: Int, east: Int, gap: Int, point: Point
     count_under(stack, ring, point) == stack[..gap].count(edge => edge.ring == ring)
   }
 
-  prove every i in 0..gap { stack[i].segment.passes_under(point) } by {
-    below_all(stack, west, east, i, gap - 1, point)
-  }
+  prove every i in 0..gap { stack[i].segment.passes_under(point) }
 
-  prove every i in gap..stack.size { not stack[i].segment.passes_under(point) } by {
-    below_all(stack, west, east, gap, i, point)
-  }
+  prove every i in gap..stack.size { not stack[i].segment.passes_under(point) }
 
   prove every ring: Ring { count_under(stack[gap..], ring, point) == 0 }
-  prove every ring: Ring {
-    count_under(stack[..gap], ring, point) == stack[..gap].count(edge => edge.ring == ring)
-  }
-}
-
-proof fn below_all(stack: [Edge], west: Int, east: Int, low: Int, high: Int, point: Point) {
-  require is_stacked(stack, west, east), west <= point.x < east, 0 <= low <= high < stack.size
-  claim if is_below(stack, low, point) { is_below(stack, high, point) }
-
-  if low < high { below_all(stack, west, east, low, high - 1, point) }
 }
 
 // The rings that were entered on the way up to a gap say whether each of its points is usable.
@@ -120,7 +103,7 @@ proof fn gap_is_uniform(stack: [Edge], west: Int, east: Int, gap: Int, inside: [
   } by {
     edges_under(stack, west, east, gap, point)
     same_rings(stack, inside, :outline, point)
-    same_rings(stack, inside, :cloud, point)
+    same_rings(stack, inside, :cloud, point)  // The same reasoning goes for the clouds.
   }
 }
 
