@@ -3,7 +3,6 @@
 // A point is inside a ring if an odd number of its segments pass south of the point. That needs no
 // edge along the cut. So a ring is split just by drawing each edge that reaches the date line at
 // both ends of the map, and a cell beside the line can still be full.
-import arrays
 import ./grid { Point, full_turn, half_turn, quarter_turn }
 import ./segment { Segment }
 
@@ -39,9 +38,9 @@ fn short_way(step: Int) -> Int {
 // An edge from -180° to 180° usually joins two names for one place. But between two edges that run
 // along that meridian, it's the side of a box as wide as the world.
 fn is_side_of_band(corners: [Point], at: Size) -> Bool {
-  [before, from, to, after] =
-    arrays.map([at - 1, at, at + 1, at + 2], index => corners[index.floor_mod(corners.size)].x)
-
+  count = corners.size
+  (before, from) = (corners[(at + count - 1) % count].x, corners[at].x)
+  (to, after) = (corners[(at + 1) % count].x, corners[(at + 2) % count].x)
   (to - from).abs() == full_turn and before == from and to == after
 }
 
