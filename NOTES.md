@@ -12,3 +12,18 @@
 4. A scene never has more cells than its budget.
 5. The report tells how much ground a listing claims beyond the usable picture.
 6. A run that fails never leaves half a catalog, and no run overwrites its input.
+
+## Other rules
+- If any scene has a mistake, every faulty scene is reported and nothing is written.
+- An empty file is a mistake, but a FeatureCollection with no features gives an empty catalog.
+- A mistake inside a FeatureCollection is given by its path, with the line that the collection starts on.
+- One JSON document has to be under 1 GiB, which is the parser's limit. A file of lines has none.
+- A ring needs at least four positions, and has to end where it starts. It may wind either way. If it crosses itself, ground that it encloses twice is outside it.
+- Longitudes may run from -360 to 360. Coordinates with up to nine decimal places are exact, and others are rounded to about 27 nanometers.
+- An edge from 180° to -180° has no width, unless the edges before and after it both run along the date line, as in a box as wide as the world.
+- Every edge in the input keeps the cells that it touches from being full, even a seam between two polygons of one outline. So does a pole that a ring encloses.
+- A scene with no usable ground stays in the catalog, with no cells and a null overstatement.
+- With a budget of 1, a scene that crosses the date line or the prime meridian is listed as the whole world.
+- A cell isn't split just to find full cells in it, so some of a budget may go unused.
+- Areas are measured on a sphere, and are within 1% of the WGS 84 ellipsoid's.
+- An id that's a number is written as a string, so 7 and "7" are the same id.
