@@ -20,7 +20,7 @@
 - One JSON document has to be under 1 GiB, which is the parser's limit. A file of lines has none.
 - A ring needs at least four positions, and has to end where it starts. It may wind either way. If it crosses itself, ground that it encloses twice is outside it.
 - Longitudes may run from -360 to 360. Coordinates with up to nine decimal places are exact, and others are rounded to about 27 nanometers.
-- An edge from 180° to -180° has no width, unless the edges before and after it both run along the date line, as in a box as wide as the world.
+- An edge from 180° to -180° has no width, unless the edges before and after it both run along the date line, one north and one south, as in a box as wide as the world.
 - Every edge in the input keeps the cells that it touches from being full, even a seam between two polygons of one outline. So does a pole that a ring encloses.
 - A scene with no usable ground stays in the catalog, with no cells and a null overstatement.
 - With a budget of 1, a scene that crosses the date line or the prime meridian is listed as the whole world.

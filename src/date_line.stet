@@ -35,13 +35,16 @@ fn short_way(step: Int) -> Int {
   if step.abs() <= half_turn { step } else { (step + half_turn).floor_mod(full_turn) - half_turn }
 }
 
-// An edge from -180° to 180° usually joins two names for one place. But between two edges that run
-// along that meridian, it's the side of a box as wide as the world.
+// An edge from -180° to 180° usually joins two names for one place. But if the ring comes to it
+// along that meridian, and goes back the way it came, it's the side of a box as wide as the world.
 fn is_side_of_band(corners: [Point], at: Size) -> Bool {
   count = corners.size
-  (before, from) = (corners[(at + count - 1) % count].x, corners[at].x)
-  (to, after) = (corners[(at + 1) % count].x, corners[(at + 2) % count].x)
-  (to - from).abs() == full_turn and before == from and to == after
+  (before, from) = (corners[(at + count - 1) % count], corners[at])
+  (to, after) = (corners[(at + 1) % count], corners[(at + 2) % count])
+  (to.x - from.x).abs() == full_turn
+    and before.x == from.x
+    and to.x == after.x
+    and (before.y < from.y) == (after.y < to.y)
 }
 
 // Returns each copy of an edge that reaches the map, given how far east the edge goes.

@@ -39,3 +39,8 @@ test "a ring around a pole is closed along that pole, whichever way it goes" {
   segments = flattened([-120, 0, 120].map(x => (x * direction, 85 * hemisphere)))
   expect segments.filter(s => s.1.abs() == 90) == [(-180, 90 * hemisphere, 180, 90 * hemisphere)]
 }
+
+test "a side that runs along the date line may change its name for it on the way" {
+  ring = [(179, 0), (180, 0), (180, 1), (-180, each(1, 2)), (-180, 3), (179, 3)]
+  expect flattened(ring).filter(s => s.0 >= -180) == [(179, 0, 180, 0), (179, 3, 180, 3)]
+}
