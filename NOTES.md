@@ -21,6 +21,8 @@
 - A ring needs at least four positions, and has to end where it starts. It may wind either way. If it crosses itself, ground that it encloses twice is outside it.
 - Longitudes may run from -360 to 360. Coordinates with up to nine decimal places are exact, and others are rounded to about 27 nanometers.
 - An edge from 180° to -180° has no width, unless the edges before and after it both run along the date line, one north and one south, as in a box as wide as the world.
+- An edge of exactly half a turn goes east if its longitude rises by 180°, and otherwise west.
+- The pole that's nearer to a ring is the one on the side of its mean latitude, with each edge weighted by its width. If that's 0, it's the south pole.
 - Every edge in the input keeps the cells that it touches from being full, even a seam between two polygons of one outline. So does a pole that a ring encloses.
 - A scene with no usable ground stays in the catalog, with no cells and a null overstatement.
 - With a budget of 1, a scene that crosses the date line or the prime meridian is listed as the whole world.

@@ -18,12 +18,12 @@ pub fn flatten(ring: [Point]) -> List<Segment> {
     step = if is_side_of_band(corners, at) { to.x - from.x } else { short_way(to.x - from.x) }
     segments.append(on_map(from, to, step))
     travel += step
-    latitude_sum += i128(step) * (from.y + to.y)
+    latitude_sum += i128(step.abs()) * (from.y + to.y)
   }
 
   // A ring that goes around the globe encloses the nearer pole, which is a line on the map.
   if (travel / full_turn) % 2 != 0 {
-    y = if latitude_sum.sign() == travel.sign() { quarter_turn } else { -quarter_turn }
+    y = if latitude_sum > 0 { quarter_turn } else { -quarter_turn }
     segments.push(Segment.between(Point { x: -half_turn, y }, Point { x: half_turn, y }))
   }
 

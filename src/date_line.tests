@@ -44,3 +44,15 @@ test "a side that runs along the date line may change its name for it on the way
   ring = [(179, 0), (180, 0), (180, 1), (-180, each(1, 2)), (-180, 3), (179, 3)]
   expect flattened(ring).filter(s => s.0 >= -180) == [(179, 0, 180, 0), (179, 3, 180, 3)]
 }
+
+test "a ring that stays in one hemisphere encloses that pole, even if it loops back on its way" {
+  hemisphere = each(1, -1)
+  ring = [(-120, 5), (0, 5), (100, 5), (100, 80), (10, 80), (10, 1), (120, 1)]
+  segments = flattened(ring.map(((x, y)) => (x, y * hemisphere)))
+  expect segments.filter(s => s.1.abs() == 90).map(s => s.1) == [90 * hemisphere]
+}
+
+test "the equator encloses the south pole, whichever way it goes" {
+  direction = each(1, -1)
+  expect flattened([-120, 0, 120].map(x => (x * direction, 0))).has((-180, -90, 180, -90))
+}
