@@ -1,9 +1,5 @@
 import ./footprint { Polygon }
-import ./sketches { Sketch, box }
-
-fn Listed.has(self, point: Point) -> Bool {
-  @cell.west <= point.x < @cell.east() and @cell.south <= point.y < @cell.north()
-}
+import ./sketches { Sketch, box, is_in_cell }
 
 type TestBudget = Int where 1 <= it <= 200
 
@@ -18,9 +14,9 @@ test "a sketch's cells keep every rule" (sketch: Sketch, budget: TestBudget, max
   for spot in sketches.spots() {
     point = sketch.point_at(spot)
     if sketch.is_usable(spot) {
-      expect cells.count(listed => listed.has(point)) == 1
+      expect cells.count(listed => is_in_cell(point, listed.cell)) == 1
     } else {
-      expect not cells.any(listed => listed.has(point) and listed.is_full)
+      expect not cells.any(listed => is_in_cell(point, listed.cell) and listed.is_full)
     }
   }
 }

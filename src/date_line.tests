@@ -1,4 +1,8 @@
+import ./cover { Cover }
+import ./footprint
 import ./grid { degree }
+import ./sketches
+import ./sweep
 
 // Flattens a ring, all in whole degrees, and leaves out the segments that run north and south.
 fn flattened(corners: [(Int, Int)]) -> List<(Int, Int, Int, Int)> {
@@ -55,4 +59,121 @@ test "a ring that stays in one hemisphere encloses that pole, even if it loops b
 test "the equator encloses the south pole, whichever way it goes" {
   direction = each(1, -1)
   expect flattened([-120, 0, 120].map(x => (x * direction, 0))).has((-180, -90, 180, -90))
+}
+
+test "an edge of half a turn goes the way that it's written" {
+  expect flattened([(-90, 0), (90, 0), (90, 9)]) == [(-90, 0, 90, 0), (-90, 0, 90, 9)]
+  expect flattened([(90, 0), (270, 0), (270, 9)])
+    == [(-270, 0, -90, 0), (-270, 0, -90, 9), (90, 0, 270, 0), (90, 0, 270, 9)]
+}
+
+// Compares the ring's ground and its cells with the right answer, at places all over the globe.
+// None of them is on an edge that these tests can draw.
+fn expect_ground(ring: [(Int, Int)], is_inside: fn(F64, F64) -> Bool) {
+  edges = footprint.edges_of([sketches.polygon(ring.map(((x, y)) => (F64(x), F64(y))))], [])
+  (ground, cells) = (sweep.usable_ground(edges), Cover.of(edges, 60, 6).cells)
+  for column in 0..20 {
+    for row in 0..12 {
+      (x, y) = (F64(column) * 18.9371 - 179.9, F64(row) * 16.3433 - 89.9)
+      point = Point { x: grid.from_degrees(x), y: grid.from_degrees(y) }
+      expect ground.any(trapezoid => trapezoid.holds(point)) == is_inside(x, y)
+
+      holder = cells.first_where(listed => sketches.is_in_cell(point, listed.cell))
+      expect if is_inside(x, y) { holder is not none } else { holder?.is_full != true }
+    }
+  }
+}
+
+// There are five meridians, so many corners are on the date line, and no edge is half a turn. Each
+// has two names, such as -180 and 180, or -36 and 324.
+type Meridian = Int where 0 <= it <= 4
+type Parallel = Int where -3 <= it <= 3
+data Corner { meridian: Meridian, is_named_east: Bool, parallel: Parallel }
+
+fn Corner.degrees(self) -> (Int, Int) {
+  east = (180 + 72 * @meridian) % 360
+  (if @is_named_east { east } else { east - 360 }, 30 * @parallel)
+}
+
+// An edge on the globe, which goes `step` degrees east from the longitude x.
+data Arc { x: Int, step: Int, from_y: Int, to_y: Int }
+
+fn arcs_of(ring: [(Int, Int)]) -> List<Arc> {
+  moves = List
+    .filled_by(ring.size, at => (ring[at], ring[(at + 1) % ring.size]))
+    .filter(((from, to)) => from != to)
+  northward = moves.map(((from, to)) => if from.0 == to.0 { to.1 - from.1 } else { 0 })
+  List.filled_by(moves.size, at => {
+    (from, to) = moves[at]
+    turns_back =
+      northward[(at + moves.size - 1) % moves.size] * northward[(at + 1) % moves.size] < 0
+    var step = to.0 - from.0
+    if not (step.abs() == 360 and turns_back) {
+      while step.abs() > 180 { step -= 360 * step.sign() }
+    }
+
+    Arc { x: from.0, step, from_y: from.1, to_y: to.1 }
+  })
+}
+
+fn Arc.is_north_of(self, x: F64, y: F64) -> Bool {
+  turns = (x - F64(@x)) * F64(@step.sign()) / 360
+  (along, width) = (360 * (turns - turns.floor()), F64(@step.abs()))
+  along < width and F64(@from_y) + F64(@to_y - @from_y) * along / width > y
+}
+
+// This model never cuts the globe. It walks south from the north pole, and counts what it crosses.
+fn encloses(arcs: [Arc], x: F64, y: F64) -> Bool {
+  has_north_pole = arcs.sum(arc => arc.step) % 720 != 0
+    and arcs.sum(arc => arc.step.abs() * (arc.from_y + arc.to_y)) > 0
+  has_north_pole == (arcs.count(arc => arc.is_north_of(x, y)) % 2 == 0)
+}
+
+fn expect_as_on_globe(ring: [(Int, Int)]) {
+  arcs = arcs_of(ring)
+  expect_ground(ring, (x, y) => encloses(arcs, x, y))
+}
+
+test "any ring holds the same ground on the map as on the globe" (corners: [Corner; 7]) {
+  expect_as_on_globe(corners.map(corner => corner.degrees()))
+}
+
+test "a ring may go around the globe once or twice, either way" (
+  names_and_parallels: [(Bool, Parallel); 5],
+  first: Meridian,
+) {
+  stride = each(1, 2, 3, 4)
+  expect_as_on_globe(List.filled_by(5, at => {
+    (is_named_east, parallel) = names_and_parallels[at]
+    Corner { meridian: (first + at * stride) % 5, is_named_east, parallel }.degrees()
+  }))
+}
+
+test "a ring may run along the date line by both its names" (
+  along: [(Bool, Parallel); 5],
+  others: [Corner; 2],
+) {
+  ring = along.map(((is_east, parallel)) => (if is_east { 180 } else { -180 }, 30 * parallel))
+  expect_as_on_globe(ring + others.map(corner => corner.degrees()))
+}
+
+type Height = Int where -2 <= it <= 3
+type Start = Int where 0 <= it < 8
+
+// This is how GeoJSON draws Antarctica. The right answer here takes no rule about the date line.
+test "a shape as wide as the world holds what's between its base and its skyline" (
+  heights: [Height; 6],
+  start: Start,
+  is_reversed: Bool,
+) {
+  (base, up) = (each(-90, -75), each(1, -1))
+  var ring = List.filled_by(6, at => (72 * at - 180, 30 * heights[at] * up))
+  ring.extend([(180, base * up), (-180, base * up)])
+  if is_reversed { ring.reverse() }
+
+  expect_ground(ring[start..] + ring[..start + 1], (x, y) => {
+    at = ((x + 180) / 72).floor().to_int() else panic("x is on the map")
+    share = (x + 180) / 72 - F64(at)
+    F64(base) < y * F64(up) < 30 * (F64(heights[at]) * (1 - share) + F64(heights[at + 1]) * share)
+  })
 }

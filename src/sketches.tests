@@ -1,6 +1,6 @@
 // Scenes for tests, and a model of what's usable that shares no geometry with the program.
 import ./footprint { Edge, Polygon }
-import ./grid { Point, degree, full_turn, half_turn }
+import ./grid { Cell, Point, degree, full_turn, half_turn }
 
 pub fn polygon(corners: [(F64, F64)]) -> Polygon {
   ring = corners.map(((x, y)) => Point { x: grid.from_degrees(x), y: grid.from_degrees(y) })
@@ -9,6 +9,10 @@ pub fn polygon(corners: [(F64, F64)]) -> Polygon {
 
 pub fn box(west: F64, south: F64, east: F64, north: F64) -> Polygon {
   polygon([(west, south), (east, south), (east, north), (west, north)])
+}
+
+pub fn is_in_cell(point: Point, cell: Cell) -> Bool {
+  cell.west <= point.x < cell.east() and cell.south <= point.y < cell.north()
 }
 
 // Sketches are drawn on a board of 8 by 8 squares, so that edges often meet, cross and overlap.
