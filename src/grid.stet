@@ -2,6 +2,7 @@
 //
 // Coordinates are whole numbers of a tiny unit, about 27 nanometers on the ground, so that no
 // decision about a cell depends on rounding.
+part proofs/grid
 
 // This makes a whole number of every cell's corner, and of any degrees with nine decimal places.
 pub const degree = 4096 * 1_000_000_000
@@ -25,9 +26,12 @@ pub fn from_degrees(degrees: F64) -> Coordinate {
     else panic("degrees are checked as they're read")
 }
 
+// A cell is inside the top one, and a whole number of its own sides from that one's corner.
 pub data Cell { west: Coordinate, south: Coordinate, level: Level }
   where -half_turn <= west <= half_turn - (full_turn >> level),
-    -quarter_turn <= south <= 3 * quarter_turn - (full_turn >> level)
+    -quarter_turn <= south <= 3 * quarter_turn - (full_turn >> level),
+    (west + half_turn) % (full_turn >> level) == 0,
+    (south + quarter_turn) % (full_turn >> level) == 0
 
 // To be square, the top cell goes on past the north pole. Nothing is ever in that half of it.
 pub const world = Cell { west: -half_turn, south: -quarter_turn, level: 0 }
@@ -58,6 +62,7 @@ pub spec fn Cell.is_apart_from(self, other: Cell) -> Bool {
 // Returns the quarters in the order of their digits: southwest, southeast, northwest, northeast.
 pub fn Cell.quarters(self) -> [Cell; 4] {
   require @level < finest_level
+  claim never panics  // So each quarter is on the grid.
   claim every point: Point {
     @holds(point) == any quarter in result { quarter.holds(point) }
   }
@@ -76,11 +81,44 @@ pub fn Cell.quarters(self) -> [Cell; 4] {
   ]
 }
 
+pub spec data Square { west: Int, south: Int, side: Int }
+
+pub spec fn Cell.square(self) -> Square { Square { west: @west, south: @south, side: @side() } }
+
+// How the reseller reads a key: it starts with the top cell, and each digit picks a quarter.
+pub spec fn square_named(key: [u8]) -> Square? {
+  digit = key.last() else return Square { west: -half_turn, south: -quarter_turn, side: full_turn }
+  outer = try square_named(key[..key.size - 1])
+  side = outer.side / 2
+  match digit {
+    '0' => Square { west: outer.west, south: outer.south, side }
+    '1' => Square { west: outer.west + side, south: outer.south, side }
+    '2' => Square { west: outer.west, south: outer.south + side, side }
+    '3' => Square { west: outer.west + side, south: outer.south + side, side }
+    else => none
+  }
+}
+
+pub spec fn Cell.is_named(self, key: [u8]) -> Bool {
+  square_named(key) == @square() and key.size == @level
+}
+
 // Returns the cell's name, which has a digit for each quarter on the way down from the world.
 pub fn Cell.key(self) -> Text {
+  // A key names its own cell.
+  claim @is_named(result)
+
   column = (@west - world.west) / @side()
   row = (@south - world.south) / @side()
   var key = ""
-  for bit in reverse 0..@level { key.add_int(2 * ((row >> bit) & 1) + ((column >> bit) & 1)) }
+  for bit in reverse 0..@level {
+    invariant key.size == @level - bit
+    invariant square_named(key) == square_at(column >> bit, row >> bit, @level - bit)
+
+    proof one_more_digit(key, column >> bit, row >> bit, @level - bit)
+    prove (column >> bit) / 2 == column >> (bit + 1) and (row >> bit) / 2 == row >> (bit + 1)
+    key.add_int(2 * ((row >> bit) & 1) + ((column >> bit) & 1))
+  }
+
   key
 }
