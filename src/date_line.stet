@@ -3,23 +3,52 @@
 // A point is inside a ring if an odd number of its segments pass south of the point. That needs no
 // edge along the cut. So a ring is split just by drawing each edge that reaches the date line at
 // both ends of the map, and a cell beside the line can still be full.
-import ./grid { Point, full_turn, half_turn, quarter_turn }
+import ./grid { Coordinate, Point, full_turn, half_turn, quarter_turn }
 import ./segment { Segment }
+
+part proofs/date_line
+
+// A meridian leaves the ring as often as it enters, and the segments' ends meet in pairs everywhere
+// but at the cut.
+pub spec fn is_closed(segments: [Segment]) -> Bool {
+  (every x in -half_turn..half_turn { crossings(segments, x) % 2 == 0 }) and every point: Point {
+    if -half_turn < point.x < half_turn { ends_under(segments, point) % 2 == 0 }
+  }
+}
+
+pub spec fn crossings(segments: [Segment], x: Coordinate) -> Int {
+  segments.count(segment => segment.spans(x))
+}
+
+pub spec fn ends_under(segments: [Segment], point: Point) -> Int {
+  segments.count(segment => segment.ends_under(point))
+}
 
 // The first corner may be repeated at the end, as in GeoJSON.
 pub fn flatten(ring: [Point]) -> List<Segment> {
+  // Any ring is closed on the map, even if it crosses the date line or goes around a pole.
+  claim is_closed(result)
+
   var corners = copy ring
   corners.dedup()
   if corners.size > 1 and corners.first() == corners.last() { _ = corners.pop() }
 
   var segments = List<Segment>(), travel = i128(0), latitude_sum = i128(0)
+  spec first = corner_at(corners, 0)
   for at, from in corners {
+    invariant is_path(segments, first, corner_at(corners, at), travel)
+
     to = corners[(at + 1) % corners.size]
     step = if is_side_of_band(corners, at) { to.x - from.x } else { short_way(to.x - from.x) }
-    segments.append(on_map(from, to, step))
+    copies = on_map(from, to, step)
+    prove from == corner_at(corners, at) and to == corner_at(corners, at + 1)
+    proof paths_join(segments, copies, first, from, to, travel, step)
+    segments.append(copies)
     travel += step
     latitude_sum += i128(step.abs()) * (from.y + to.y)
   }
+
+  proof round_trip(segments, first, travel)
 
   // A ring that goes around the globe encloses the nearer pole, which is a line on the map.
   if (travel / full_turn) % 2 != 0 {
@@ -49,6 +78,9 @@ fn is_side_of_band(corners: [Point], at: Size) -> Bool {
 
 // Returns each copy of an edge that reaches the map, given how far east the edge goes.
 fn on_map(from: Point, to: Point, step: Int) -> List<Segment> {
+  proved require step.abs() <= full_turn and is_same_meridian(from.x + step, to.x)
+  claim is_path(result, from, to, step)
+
   var copies = List<Segment>()
   for shift in [-full_turn, 0, full_turn] {
     start = short_way(from.x) + shift
@@ -58,5 +90,11 @@ fn on_map(from: Point, to: Point, step: Int) -> List<Segment> {
     }
   }
 
+  // The copies cross a meridian of the map just where the edge crosses it on the globe.
+  prove every x in -half_turn..half_turn {
+    crossings(copies, x) == (laps(short_way(from.x) + step, x) - laps(short_way(from.x), x)).abs()
+  }
+
+  proof laps_repeat(from.x, short_way(from.x), step)
   copies
 }

@@ -27,6 +27,11 @@ pub spec fn Segment.passes_under(self, point: Point) -> Bool {
   @spans(point.x) and @side_of(point.x, point.y) >= 0
 }
 
+// Just one of the segment's ends is at the point, or due south of it.
+pub spec fn Segment.ends_under(self, point: Point) -> Bool {
+  (@west.x == point.x and @west.y <= point.y) != (@east.x == point.x and @east.y <= point.y)
+}
+
 pub spec data Fraction { top: Int, bottom: Int }
 
 // The point that's this fraction of the way along the segment is in the cell, or on its border.
