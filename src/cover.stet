@@ -1,6 +1,6 @@
 // Turns a scene's edges into its list of cells.
 import ./area
-import ./footprint { Edge, is_clear, is_usable }
+import ./footprint { Edge, are_closed, is_clear, is_usable }
 import ./grid { Cell, Level, Point }
 import ./patch { Patch, any_covers, are_apart }
 import ./plan { Budget }
@@ -10,6 +10,8 @@ pub data Cover { cells: List<Listed>, usable_km2: F64 }
 
 // A scene with no usable ground has no cells.
 pub fn Cover.of(edges: [Edge], budget: Budget, max_level: Level) -> Cover {
+  proved require are_closed(edges)
+
   // Every usable point on the map is in one of the cells.
   claim every point: Point {
     if grid.world.holds(point) and is_usable(edges, point) {

@@ -1,7 +1,9 @@
 // A scene's outline and clouds, as edges on the flat map, and what it means to be usable.
-import ./date_line
-import ./grid { Cell, Point }
+import ./date_line { crossings, is_closed }
+import ./grid { Cell, Coordinate, Point, half_turn }
 import ./segment { Segment }
+
+part proofs/footprint
 
 // The first ring is the outer one, and any others are holes in it.
 pub data Polygon { rings: List<List<Point>> }
@@ -20,19 +22,47 @@ pub fn Ring.is_hole_in(self, outer: Ring) -> Bool {
 pub data Edge { segment: Segment, ring: Ring }
 
 pub fn edges_of(outline: [Polygon], clouds: [Polygon]) -> List<Edge> {
+  // Every ring of a scene is closed on the map.
+  claim are_closed(result)
+
+  proof closed_when_joined(layer_edges(:outline, outline), layer_edges(:cloud, clouds))
   layer_edges(:outline, outline) + layer_edges(:cloud, clouds)
 }
 
 fn layer_edges(layer: Layer, polygons: [Polygon]) -> List<Edge> {
+  claim are_closed(result)
+
   var edges = List<Edge>()
   for polygon, shape in polygons {
+    invariant are_closed(edges)
+
     for number, corners in shape.rings {
-      ring = Ring { layer, polygon, number }
-      for segment in date_line.flatten(corners) { edges.push(Edge { segment, ring }) }
+      invariant are_closed(edges)
+
+      more = ring_edges(Ring { layer, polygon, number }, corners)
+      proof closed_when_joined(edges, more)
+      edges.append(more)
     }
   }
 
   edges
+}
+
+fn ring_edges(ring: Ring, corners: [Point]) -> List<Edge> {
+  claim are_closed(result)
+
+  segments = date_line.flatten(corners)
+  proof one_ring(segments, ring)
+  segments.map(segment => Edge { segment, ring })
+}
+
+pub spec fn are_closed(edges: [Edge]) -> Bool {
+  opaque
+  every ring: Ring { is_closed(segments_of(edges, ring)) }
+}
+
+pub spec fn segments_of(edges: [Edge], ring: Ring) -> [Segment] {
+  edges.filter(edge => edge.ring == ring).map(edge => edge.segment)
 }
 
 // A point is usable if it's in a polygon of the outline, and in no cloud.

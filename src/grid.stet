@@ -21,6 +21,9 @@ pub type Coordinate = Int where -2 * full_turn <= it <= 2 * full_turn
 // x is the longitude, and y is the latitude.
 pub data Point { x: Coordinate, y: Coordinate }
 
+// No edge can pass north of this point.
+pub spec fn far_north(x: Coordinate) -> Point { Point { x, y: 2 * full_turn } }
+
 pub fn from_degrees(degrees: F64) -> Coordinate {
   (degrees * F64(degree)).round().to_int(-full_turn, full_turn)
     else panic("degrees are checked as they're read")

@@ -1,6 +1,6 @@
 // A patch is the part of a scene that's in one cell. Dividing it takes no look at the rest.
 import ./area
-import ./footprint { Edge, is_clear, is_usable }
+import ./footprint { Edge, are_closed, is_clear, is_usable }
 import ./grid { Cell, Level, Point }
 import ./segment { Segment }
 import ./sweep
@@ -20,6 +20,7 @@ pub type Patch {
   claim every edge in @scene { edge.segment.avoids(@cell) or @borders.has(edge.segment) }
 
 pub fn Patch.whole(edges: [Edge]) -> Patch {
+  proved require are_closed(edges)
   claim result.scene == edges and result.cell == grid.world
 
   Patch {

@@ -2,7 +2,9 @@
 //
 // It goes from west to east in strips. Inside a strip no edge begins, ends or crosses another, so
 // the edges are stacked like shelves, and the gap between two is either all usable or not at all.
-import ./footprint { Edge, Layer, Ring, count_under, is_in_layer, is_in_ring, is_usable }
+import ./footprint {
+  Edge, Layer, Ring, are_closed, count_under, is_in_layer, is_in_ring, is_usable,
+}
 import ./grid { Coordinate, Point, half_turn }
 import ./segment { Segment }
 import ./trapezoid { Trapezoid, any_holds }
@@ -10,6 +12,11 @@ import ./trapezoid { Trapezoid, any_holds }
 part proofs/sweep
 
 pub fn usable_ground(edges: [Edge]) -> List<Trapezoid> {
+  proved require are_closed(edges)
+
+  // Closed rings can't make the sweep crash.
+  claim never panics
+
   // The trapezoids hold every usable point on the map, and no other.
   claim every point: Point {
     any_holds(result, point) == (-half_turn <= point.x < half_turn and is_usable(edges, point))
@@ -35,6 +42,7 @@ pub fn usable_ground(edges: [Edge]) -> List<Trapezoid> {
     next_start = if started < waiting.size { waiting[started].segment.west.x } else { half_turn }
     east = strip_end(stack, west, min(next_start, half_turn))
     proof stack_decides(edges, waiting, started, stack, west, east)
+    proof footprint.far_north_is_outside(edges, west)
     ground.add_strip(stack, west, east)
     west = east
   }
@@ -101,10 +109,15 @@ type Ground {
   latest_on_floor: Map<Segment, Size> = Map(),  // These are positions in `trapezoids`.
 }
   claim every trapezoid in @trapezoids { trapezoid.west < trapezoid.east }
+  claim every _, at in @latest_on_floor { at < @trapezoids.size }
 
 // Climbs the stack, and adds each gap that's usable.
 fn Ground.add_strip(edit self, stack: [Edge], west: Coordinate, east: Coordinate) {
   proved require west < east and is_stacked(stack, west, east)
+  proved require not is_usable(stack, grid.far_north(west))
+
+  // Every usable gap has an edge for its ceiling.
+  claim never panics
   claim every point: Point {
     any_holds(@trapezoids, point)
       == (any_holds(old @trapezoids, point) or (west <= point.x < east and is_usable(stack, point)))
@@ -124,6 +137,7 @@ fn Ground.add_strip(edit self, stack: [Edge], west: Coordinate, east: Coordinate
     if inside.has(ring) { inside.retain(other => other != ring) } else { inside.push(ring) }
     proof gap_is_uniform(stack, west, east, at + 1, inside)
     if is_covered(inside, :outline) and not is_covered(inside, :cloud) {
+      prove floor.segment.passes_under(grid.far_north(west))
       ceiling = stack.get(at + 1) else panic("a ring is closed, so it has an edge further north")
       @add(Trapezoid { west, east, floor: floor.segment, ceiling: ceiling.segment })
     }
@@ -141,6 +155,8 @@ fn is_covered(inside: [Ring], layer: Layer) -> Bool {
 
 fn Ground.add(edit self, gap: Trapezoid) {
   proved require gap.west < gap.east
+  proved require gap.floor.spans(gap.west) and gap.floor.spans(gap.east - 1)
+  proved require gap.ceiling.spans(gap.west) and gap.ceiling.spans(gap.east - 1)
   claim every point: Point {
     any_holds(@trapezoids, point) == (any_holds(old @trapezoids, point) or gap.holds(point))
   }
