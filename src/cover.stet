@@ -19,10 +19,8 @@ pub fn Cover.of(edges: [Edge], budget: Budget, max_level: Level) -> Cover {
     }
   }
 
-  // A cell is marked full only if it avoids all clouds and edges.
-  claim every listed in result.cells {
-    if listed.is_full { is_clear(edges, listed.cell) }
-  }
+  // A cell is marked full if it avoids all clouds and edges, and only then.
+  claim every listed in result.cells { listed.is_full == is_clear(edges, listed.cell) }
 
   // The cells never exceed the budget.
   claim result.cells.size <= budget

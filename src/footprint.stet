@@ -65,6 +65,10 @@ pub spec fn segments_of(edges: [Edge], ring: Ring) -> [Segment] {
   edges.filter(edge => edge.ring == ring).map(edge => edge.segment)
 }
 
+pub spec fn has_segment(edges: [Edge], segment: Segment) -> Bool {
+  any edge in edges { edge.segment == segment }
+}
+
 // A point is usable if it's in a polygon of the outline, and in no cloud.
 pub spec fn is_usable(edges: [Edge], point: Point) -> Bool {
   is_in_layer(edges, :outline, point) and not is_in_layer(edges, :cloud, point)

@@ -1,6 +1,6 @@
 // A patch is the part of a scene that's in one cell. Dividing it takes no look at the rest.
 import ./area
-import ./footprint { Edge, are_closed, is_clear, is_usable }
+import ./footprint { Edge, are_closed, has_segment, is_clear, is_usable }
 import ./grid { Cell, Level, Point }
 import ./segment { Segment }
 import ./sweep
@@ -18,6 +18,8 @@ pub type Patch {
   }
   // No edge that reaches the cell has been dropped.
   claim every edge in @scene { edge.segment.avoids(@cell) or @borders.has(edge.segment) }
+  // Nothing else has been kept.
+  claim every border in @borders { has_segment(@scene, border) and not border.avoids(@cell) }
 
 pub fn Patch.whole(edges: [Edge]) -> Patch {
   proved require are_closed(edges)
@@ -26,7 +28,7 @@ pub fn Patch.whole(edges: [Edge]) -> Patch {
   Patch {
     cell: grid.world,
     ground: sweep.usable_ground(edges),
-    borders: edges.map(edge => edge.segment),
+    borders: edges.map(edge => edge.segment).filter(segment => segment.touches(grid.world)),
     scene: proof_only(edges),
   }
 }
@@ -40,7 +42,7 @@ pub fn Patch.usable_km2(self) -> F64 { area.within(@ground, @cell) }
 
 // A cell that no edge touches is all alike, so one corner says whether it's usable.
 pub fn Patch.is_full(self) -> Bool {
-  claim if result { is_clear(@scene, @cell) }
+  claim result == is_clear(@scene, @cell)
 
   corner = Point { x: @cell.west, y: @cell.south }
   @borders.is_empty() and @ground.any(trapezoid => trapezoid.holds(corner))

@@ -51,9 +51,10 @@ pub spec fn Segment.avoids(self, cell: Cell) -> Bool {
 
 // Returns true if any of the segment is in the cell, or on its border.
 pub fn Segment.touches(self, cell: Cell) -> Bool {
-  claim result or @avoids(cell)
+  claim result == not @avoids(cell)
 
   proof separated(self, cell)
+  proof enters(self, cell)
   if @east.x < cell.west or @west.x > cell.east() { return false }
   if @highest() < cell.south or @lowest() > cell.north() { return false }
 

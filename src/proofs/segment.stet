@@ -116,6 +116,18 @@ proof fn separated(line: Segment, cell: Cell) {
   }
 }
 
+// If nothing lies between them, a segment starts in the cell, or comes in from the west, the south
+// or the north.
+proof fn enters(line: Segment, cell: Cell) {
+  claim is_separated(line, cell) or not line.avoids(cell)
+
+  if is_separated(line, cell) { return }
+  prove line.is_in_at(cell, Fraction { top: 0, bottom: 1 })
+    or line.is_in_at(cell, Fraction { top: cell.west - line.west.x, bottom: line.run() })
+    or line.is_in_at(cell, Fraction { top: cell.south - line.west.y, bottom: line.rise() })
+    or line.is_in_at(cell, Fraction { top: line.west.y - cell.north(), bottom: -line.rise() })
+}
+
 // If a value on the way from `start` is in a range, the range isn't beyond either end.
 proof fn on_the_way(start: Int, step: Int, low: Int, high: Int, way: Fraction) {
   require 0 <= way.top <= way.bottom, way.bottom > 0
