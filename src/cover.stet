@@ -22,6 +22,17 @@ pub fn Cover.of(edges: [Edge], budget: Budget, max_level: Level) -> Cover {
   // A cell is marked full if it avoids all clouds and edges, and only then.
   claim every listed in result.cells { listed.is_full == is_clear(edges, listed.cell) }
 
+  // Every point in a full cell is usable.
+  claim every listed in result.cells {
+    if listed.is_full {
+      every point: Point {
+        if listed.cell.holds(point) { is_usable(edges, point) }
+      }
+    }
+  } by {
+    footprint.clear_is_usable(edges, listed.cell)
+  }
+
   // The cells never exceed the budget.
   claim result.cells.size <= budget
 

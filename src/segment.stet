@@ -27,6 +27,15 @@ pub spec fn Segment.passes_under(self, point: Point) -> Bool {
   @spans(point.x) and @side_of(point.x, point.y) >= 0
 }
 
+// The code and the claims share `side_of`. This checks it against the segment's latitude at x,
+// which is a weighted mean of its ends' latitudes.
+pub proof fn side_is_right(line: Segment, point: Point) {
+  claim line.passes_under(point)
+    == (line.west.x <= point.x < line.east.x
+      and line.west.y * (line.east.x - point.x) + line.east.y * (point.x - line.west.x)
+        <= point.y * (line.east.x - line.west.x))
+}
+
 // Just one of the segment's ends is at the point, or due south of it.
 pub spec fn Segment.ends_under(self, point: Point) -> Bool {
   (@west.x == point.x and @west.y <= point.y) != (@east.x == point.x and @east.y <= point.y)

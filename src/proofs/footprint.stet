@@ -35,3 +35,58 @@ pub proof fn far_north_is_outside(edges: [Edge], x: Coordinate) {
     prove count_under(edges, ring, point) == crossings(segments_of(edges, ring), x)
   }
 }
+
+// Every point of a clear cell is usable, since the way to it from the corner crosses no edge.
+pub proof fn clear_is_usable(edges: [Edge], cell: Cell) {
+  require are_closed(edges), is_clear(edges, cell)
+  claim every point: Point {
+    if cell.holds(point) { is_usable(edges, point) }
+  } by {
+    corner = Point { x: cell.west, y: cell.south }
+    prove every ring: Ring {
+      is_in_ring(edges, ring, point) == is_in_ring(edges, ring, corner)
+    } by {
+      walk_from_corner(edges, ring, cell, point)
+    }
+  }
+}
+
+proof fn walk_from_corner(edges: [Edge], ring: Ring, cell: Cell, point: Point) {
+  require are_closed(edges), every edge in edges { edge.segment.avoids(cell) }, cell.holds(point)
+  decreases point.x - cell.west
+
+  spec corner = Point { x: cell.west, y: cell.south }
+  claim is_in_ring(edges, ring, point) == is_in_ring(edges, ring, corner)
+
+  if point.x == cell.west {
+    prove every edge in edges {
+      edge.segment.passes_under(corner) == edge.segment.passes_under(point)
+    } by {
+      segment.step_north(edge.segment, cell, corner, point)
+    }
+
+    prove count_under(edges, ring, point) == count_under(edges, ring, corner)
+    return
+  }
+
+  previous = Point { ..point, x: point.x - 1 }
+  walk_from_corner(edges, ring, cell, previous)
+  ends_change_count(edges, ring, cell, previous, point)
+
+  // Those ends come in pairs.
+  prove is_closed(segments_of(edges, ring))
+  prove date_line.ends_under(segments_of(edges, ring), point) % 2 == 0
+}
+
+// On a step east, the count of edges below goes up or down by one for each that ends there.
+proof fn ends_change_count(edges: [Edge], ring: Ring, cell: Cell, from: Point, to: Point) {
+  require every edge in edges { edge.segment.avoids(cell) }
+  require cell.holds(from), cell.holds(to), from.x + 1 == to.x, from.y == to.y
+
+  spec ends = date_line.ends_under(segments_of(edges, ring), to)
+  claim (count_under(edges, ring, from) + count_under(edges, ring, to) + ends) % 2 == 0
+
+  last = edges.last() else return
+  ends_change_count(edges[..edges.size - 1], ring, cell, from, to)
+  segment.step_east(last.segment, cell, from, to)
+}

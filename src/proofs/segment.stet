@@ -134,3 +134,47 @@ proof fn on_the_way(start: Int, step: Int, low: Int, high: Int, way: Fraction) {
   require low * way.bottom <= start * way.bottom + step * way.top <= high * way.bottom
   claim low <= max(start, start + step) and min(start, start + step) <= high
 }
+
+// Where a segment avoids a cell, it passes under all of a meridian in that cell, or none of it.
+pub proof fn step_north(line: Segment, cell: Cell, from: Point, to: Point) {
+  require line.avoids(cell), cell.holds(from), cell.holds(to), from.x == to.x
+  claim line.passes_under(from) == line.passes_under(to)
+
+  same_side(line, cell, from, to)
+}
+
+// It can only start or stop passing under such a cell at one of its own ends.
+pub proof fn step_east(line: Segment, cell: Cell, from: Point, to: Point) {
+  require line.avoids(cell), cell.holds(from), cell.holds(to), from.x + 1 == to.x, from.y == to.y
+  claim (line.passes_under(from) != line.passes_under(to)) == line.ends_under(to)
+
+  if line.run() == 0 {
+    enters(line, cell)
+    corners_bound_side(line, cell.west, cell.south, cell.east(), cell.north(), to)
+    return
+  }
+
+  same_side(line, cell, from, to)
+  prove if to.x == line.west.x { (line.side_of(to.x, to.y) >= 0) == (line.west.y <= to.y) }
+  prove if to.x == line.east.x { (line.side_of(to.x, to.y) >= 0) == (line.east.y <= to.y) }
+}
+
+proof fn same_side(line: Segment, cell: Cell, a: Point, b: Point) {
+  require line.avoids(cell), cell.holds(a), cell.holds(b)
+  claim if line.spans(a.x) and line.west.x <= b.x <= line.east.x {
+    (line.side_of(a.x, a.y) >= 0) == (line.side_of(b.x, b.y) >= 0)
+  }
+
+  enters(line, cell)
+  corners_bound_side(line, cell.west, cell.south, cell.east(), cell.north(), a)
+  corners_bound_side(line, cell.west, cell.south, cell.east(), cell.north(), b)
+  beyond_ends(line, a)
+  beyond_ends(line, b)
+}
+
+proof fn beyond_ends(line: Segment, point: Point) {
+  claim if line.run() > 0 and line.west.x <= point.x <= line.east.x {
+    side = line.side_of(point.x, point.y)
+    (point.y <= line.highest() or side > 0) and (point.y >= line.lowest() or side < 0)
+  }
+}
