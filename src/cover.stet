@@ -33,6 +33,9 @@ pub fn Cover.of(edges: [Edge], budget: Budget, max_level: Level) -> Cover {
     footprint.clear_is_usable(edges, listed.cell)
   }
 
+  // No cell is finer than the level that was asked for.
+  claim every listed in result.cells { listed.cell.level <= max_level }
+
   // The cells never exceed the budget.
   claim result.cells.size <= budget
 
@@ -55,8 +58,10 @@ pub fn Cover.of(edges: [Edge], budget: Budget, max_level: Level) -> Cover {
 
 // Makes the planned splits. It keeps to the budget itself, so that the plan needn't be trusted.
 fn refined(take root: Patch, splits: Set<Cell>, budget: Budget, max_level: Level) -> List<Patch> {
+  proved require root.cell.level <= max_level
   claim result.size <= budget and are_apart(result)
   claim every patch in result { patch.scene == (old root).scene }
+  claim every patch in result { patch.cell.level <= max_level }
   claim every point: Point {
     if (old root).needs(point) { any_covers(result, point) }
   }
@@ -65,6 +70,7 @@ fn refined(take root: Patch, splits: Set<Cell>, budget: Budget, max_level: Level
   while at < patches.size {
     invariant patches.size <= budget and are_apart(patches)
     invariant every patch in patches { patch.scene == (old root).scene }
+    invariant every patch in patches { patch.cell.level <= max_level }
     invariant every point: Point {
       if (old root).needs(point) { any_covers(patches, point) }
     }

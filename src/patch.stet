@@ -55,6 +55,7 @@ pub fn Patch.tightened(take self, max_level: Level) -> Patch? {
     tight.cell.is_within(old @cell) and tight.scene == old @scene
   }
 
+  claim if result is some(tight) { tight.cell.level <= max(old @cell.level, max_level) }
   claim every point: Point {
     if (old self).needs(point) { result is some(tight) and tight.cell.holds(point) }
   }
@@ -79,6 +80,7 @@ pub fn Patch.tightened(take self, max_level: Level) -> Patch? {
 pub fn Patch.parts(self, max_level: Level) -> List<Patch> {
   require @cell.level < max_level
   claim every part in result { part.cell.is_within(@cell) and part.scene == @scene }
+  claim every part in result { part.cell.level <= max_level }
   claim every point: Point {
     if @needs(point) { any_covers(result, point) }
   }
