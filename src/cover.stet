@@ -1,6 +1,6 @@
 // Turns a scene's edges into its list of cells.
 import ./area
-import ./footprint { Edge, are_closed, is_clear, is_usable }
+import ./footprint { Edge, are_closed, has_ground, is_clear, is_usable }
 import ./grid { Cell, Level, Point }
 import ./patch { Patch, any_covers, are_apart }
 import ./plan { Budget }
@@ -33,6 +33,9 @@ pub fn Cover.of(edges: [Edge], budget: Budget, max_level: Level) -> Cover {
     footprint.clear_is_usable(edges, listed.cell)
   }
 
+  // Every cell has a usable point, or else a hairline that's too thin to hold one.
+  claim every listed in result.cells { has_ground(edges, listed.cell) }
+
   // No cell is finer than the level that was asked for.
   claim every listed in result.cells { listed.cell.level <= max_level }
 
@@ -58,10 +61,10 @@ pub fn Cover.of(edges: [Edge], budget: Budget, max_level: Level) -> Cover {
 
 // Makes the planned splits. It keeps to the budget itself, so that the plan needn't be trusted.
 fn refined(take root: Patch, splits: Set<Cell>, budget: Budget, max_level: Level) -> List<Patch> {
-  proved require root.cell.level <= max_level
+  proved require root.cell.level <= max_level and root.has_ground()
   claim result.size <= budget and are_apart(result)
   claim every patch in result { patch.scene == (old root).scene }
-  claim every patch in result { patch.cell.level <= max_level }
+  claim every patch in result { patch.cell.level <= max_level and patch.has_ground() }
   claim every point: Point {
     if (old root).needs(point) { any_covers(result, point) }
   }
@@ -70,7 +73,7 @@ fn refined(take root: Patch, splits: Set<Cell>, budget: Budget, max_level: Level
   while at < patches.size {
     invariant patches.size <= budget and are_apart(patches)
     invariant every patch in patches { patch.scene == (old root).scene }
-    invariant every patch in patches { patch.cell.level <= max_level }
+    invariant every patch in patches { patch.cell.level <= max_level and patch.has_ground() }
     invariant every point: Point {
       if (old root).needs(point) { any_covers(patches, point) }
     }

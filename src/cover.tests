@@ -1,5 +1,6 @@
 import ./footprint { Polygon }
 import ./sketches { Sketch, box, is_in_cell }
+import ./sweep
 
 type TestBudget = Int where 1 <= it <= 200
 
@@ -19,6 +20,13 @@ test "a sketch's cells keep every rule" (sketch: Sketch, budget: TestBudget, max
       expect not cells.any(listed => is_in_cell(point, listed.cell) and listed.is_full)
     }
   }
+}
+
+// The claim's exception for hairlines would allow a cell where two edges meet under a cloud.
+test "each of a sketch's cells has some usable area" (sketch: Sketch, budget: TestBudget) {
+  ground = sweep.usable_ground(sketch.edges())
+  cells = Cover.of(sketch.edges(), budget, 24).cells
+  expect cells.all(listed => area.within(ground, listed.cell) > 0)
 }
 
 fn cover_of(outline: Polygon, clouds: [Polygon], budget: Budget, max_level: Level = 24) -> Cover {

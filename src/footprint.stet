@@ -80,6 +80,28 @@ pub spec fn is_clear(edges: [Edge], cell: Cell) -> Bool {
     and every edge in edges { edge.segment.avoids(cell) }
 }
 
+// The cell has a usable point, or else a hairline.
+pub spec fn has_ground(edges: [Edge], cell: Cell) -> Bool {
+  opaque
+  (any point: Point { cell.holds(point) and is_usable(edges, point) }) or any below: Point {
+    any above: Point {
+      cell.holds(below) and cell.holds(above) and is_hairline(edges, below, above)
+    }
+  }
+}
+
+// Two edges that aren't in line pass between neighboring points. So there may be ground between
+// them that's too thin to hold a point.
+pub spec fn is_hairline(edges: [Edge], below: Point, above: Point) -> Bool {
+  below.steps_to(above) == 1 and any a in edges {
+    any b in edges {
+      a.segment.passes_between(below, above)
+        and b.segment.passes_between(below, above)
+        and not a.segment.is_in_line_with(b.segment)
+    }
+  }
+}
+
 pub spec fn is_in_layer(edges: [Edge], layer: Layer, point: Point) -> Bool {
   any outer: Ring {
     outer.layer == layer

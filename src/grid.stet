@@ -21,6 +21,10 @@ pub type Coordinate = Int where -2 * full_turn <= it <= 2 * full_turn
 // x is the longitude, and y is the latitude.
 pub data Point { x: Coordinate, y: Coordinate }
 
+pub spec fn Point.steps_to(self, other: Point) -> Int {
+  (other.x - @x).abs() + (other.y - @y).abs()
+}
+
 // No edge can pass north of this point.
 pub spec fn far_north(x: Coordinate) -> Point { Point { x, y: 2 * full_turn } }
 

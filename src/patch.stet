@@ -16,6 +16,8 @@ pub type Patch {
   claim every point: Point {
     if @cell.holds(point) { any_holds(@ground, point) == is_usable(@scene, point) }
   }
+  // None of the ground is flat, or outside the cell.
+  claim every trapezoid in @ground { trapezoid.is_open_in(@scene) and trapezoid.overlaps(@cell) }
   // No edge that reaches the cell has been dropped.
   claim every edge in @scene { edge.segment.avoids(@cell) or @borders.has(edge.segment) }
   // Nothing else has been kept.
@@ -27,7 +29,7 @@ pub fn Patch.whole(edges: [Edge]) -> Patch {
 
   Patch {
     cell: grid.world,
-    ground: sweep.usable_ground(edges),
+    ground: sweep.usable_ground(edges).filter(trapezoid => trapezoid.overlaps(grid.world)),
     borders: edges.map(edge => edge.segment).filter(segment => segment.touches(grid.world)),
     scene: proof_only(edges),
   }
@@ -37,6 +39,8 @@ pub fn Patch.whole(edges: [Edge]) -> Patch {
 pub spec fn Patch.needs(self, point: Point) -> Bool {
   @cell.holds(point) and is_usable(@scene, point)
 }
+
+pub spec fn Patch.has_ground(self) -> Bool { footprint.has_ground(@scene, @cell) }
 
 pub fn Patch.usable_km2(self) -> F64 { area.within(@ground, @cell) }
 
@@ -55,6 +59,7 @@ pub fn Patch.tightened(take self, max_level: Level) -> Patch? {
     tight.cell.is_within(old @cell) and tight.scene == old @scene
   }
 
+  claim if result is some(tight) { tight.has_ground() }
   claim if result is some(tight) { tight.cell.level <= max(old @cell.level, max_level) }
   claim every point: Point {
     if (old self).needs(point) { result is some(tight) and tight.cell.holds(point) }
@@ -64,6 +69,8 @@ pub fn Patch.tightened(take self, max_level: Level) -> Patch? {
 
   var patch = self
   while patch.cell.level < max_level {
+    invariant not patch.ground.is_empty()
+
     // Shrinking loses no usable point.
     invariant every point: Point {
       if (old self).needs(point) { patch.cell.holds(point) }
@@ -73,6 +80,7 @@ pub fn Patch.tightened(take self, max_level: Level) -> Patch? {
     patch = patch.narrowed(only)
   }
 
+  proof trapezoid.overlap_has_ground(patch.ground[0], patch.scene, patch.cell)
   patch
 }
 
@@ -80,7 +88,7 @@ pub fn Patch.tightened(take self, max_level: Level) -> Patch? {
 pub fn Patch.parts(self, max_level: Level) -> List<Patch> {
   require @cell.level < max_level
   claim every part in result { part.cell.is_within(@cell) and part.scene == @scene }
-  claim every part in result { part.cell.level <= max_level }
+  claim every part in result { part.cell.level <= max_level and part.has_ground() }
   claim every point: Point {
     if @needs(point) { any_covers(result, point) }
   }

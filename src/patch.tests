@@ -30,6 +30,14 @@ test "a tenth of a millimeter over a cell's border needs a cell of its own" {
     and part.cell.level == 24
 }
 
+test "a hairline needs a cell, even where it's too thin to hold a point" {
+  // It climbs 600 m for each unit that it goes east, and is only 6 cm tall. So after 22.5° it holds
+  // no point until far past this cell.
+  hairline = polygon([(0, 0), (0.000000002, 45), (0.000000002, 45.000001)])
+  cell = Cell { west: 0, south: grid.full_turn / 16 + 10 * (grid.full_turn >> 24), level: 24 }
+  expect scene(hairline, []).narrowed(cell).tightened(24)?.cell == cell
+}
+
 fn fills_square(outline: Polygon, clouds: [Polygon]) -> Bool {
   scene(outline, clouds).narrowed(square).is_full()
 }

@@ -27,6 +27,11 @@ pub spec fn Segment.passes_under(self, point: Point) -> Bool {
   @spans(point.x) and @side_of(point.x, point.y) >= 0
 }
 
+// The first point is due south of the segment, and the second is on it or due north of it.
+pub spec fn Segment.passes_between(self, below: Point, above: Point) -> Bool {
+  @spans(below.x) and not @passes_under(below) and @passes_under(above)
+}
+
 // The code and the claims share `side_of`. This checks it against the segment's latitude at x,
 // which is a weighted mean of its ends' latitudes.
 pub proof fn side_is_right(line: Segment, point: Point) {
@@ -74,6 +79,11 @@ pub fn Segment.touches(self, cell: Cell) -> Bool {
 // How far north of the other segment this one is at x, times both their runs.
 pub spec fn Segment.height_over(self, other: Segment, x: Coordinate) -> Int {
   other.side_of(x, 0) * @run() - @side_of(x, 0) * other.run()
+}
+
+pub spec fn Segment.is_in_line_with(self, other: Segment) -> Bool {
+  opaque
+  every x: Coordinate { @height_over(other, x) == 0 }
 }
 
 pub spec fn Segment.precedes(self, other: Segment, x: Coordinate) -> Bool {

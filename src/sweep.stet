@@ -22,10 +22,13 @@ pub fn usable_ground(edges: [Edge]) -> List<Trapezoid> {
     any_holds(result, point) == (-half_turn <= point.x < half_turn and is_usable(edges, point))
   }
 
+  claim every trapezoid in result { trapezoid.is_open_in(edges) }
+
   waiting = edges.sorted_by(edge => edge.segment.west.x)
-  var ground = Ground {}, stack = List<Edge>(), started = 0
+  var ground = Ground { scene: proof_only(edges) }, stack = List<Edge>(), started = 0
   var west: Coordinate = -half_turn
   while west < half_turn {
+    invariant ground.scene == edges and every edge in stack { edges.has(edge) }
     invariant stands_for(stack, waiting[..started], west)
     invariant every point: Point {
       any_holds(ground.trapezoids, point)
@@ -33,6 +36,8 @@ pub fn usable_ground(edges: [Edge]) -> List<Trapezoid> {
     }
 
     while started < waiting.size and waiting[started].segment.west.x <= west {
+      invariant every edge in stack { edges.has(edge) }
+
       proof both_grow(stack, waiting[..started], waiting[started], west)
       stack.push(waiting[started])
       started += 1
@@ -54,6 +59,7 @@ pub fn usable_ground(edges: [Edge]) -> List<Trapezoid> {
 fn restack(edit stack: List<Edge>, x: Coordinate) {
   proved require every edge in stack { edge.segment.west.x <= x }
   claim stands_for(stack, old stack, x) and is_in_order(stack, x)
+  claim every edge in stack { (old stack).has(edge) }
 
   stack.retain(edge => edge.segment.spans(x))
   spec kept = stack
@@ -107,13 +113,15 @@ fn crossing(lower: Segment, upper: Segment, west: Coordinate, east: Coordinate) 
 type Ground {
   trapezoids: List<Trapezoid> = [],
   latest_on_floor: Map<Segment, Size> = Map(),  // These are positions in `trapezoids`.
+  scene: ProofOnly<List<Edge>>,
 }
-  claim every trapezoid in @trapezoids { trapezoid.west < trapezoid.east }
+  claim every trapezoid in @trapezoids { trapezoid.is_open_in(@scene) }
   claim every _, at in @latest_on_floor { at < @trapezoids.size }
 
 // Climbs the stack, and adds each gap that's usable.
 fn Ground.add_strip(edit self, stack: [Edge], west: Coordinate, east: Coordinate) {
   proved require west < east and is_stacked(stack, west, east)
+  proved require every edge in stack { @scene.has(edge) }
   proved require not is_usable(stack, grid.far_north(west))
 
   // Every usable gap has an edge for its ceiling.
@@ -154,9 +162,7 @@ fn is_covered(inside: [Ring], layer: Layer) -> Bool {
 }
 
 fn Ground.add(edit self, gap: Trapezoid) {
-  proved require gap.west < gap.east
-  proved require gap.floor.spans(gap.west) and gap.floor.spans(gap.east - 1)
-  proved require gap.ceiling.spans(gap.west) and gap.ceiling.spans(gap.east - 1)
+  proved require gap.is_gap_in(@scene)
   claim every point: Point {
     any_holds(@trapezoids, point) == (any_holds(old @trapezoids, point) or gap.holds(point))
   }

@@ -1,6 +1,9 @@
 // The simple shape that usable ground is cut into.
+import ./footprint { Edge, has_ground, has_segment, is_hairline, is_usable }
 import ./grid { Cell, Coordinate, Point }
 import ./segment { Segment }
+
+part proofs/trapezoid
 
 // The ground between two meridians, from one segment up to another. As with a cell, its north and
 // east borders are left out.
@@ -28,6 +31,20 @@ pub fn Trapezoid.overlaps(self, cell: Cell) -> Bool {
   top = cell.north() - 1
   (@floor.side_of(west, top) >= 0 or @floor.side_of(east - 1, top) >= 0)
     and (@ceiling.side_of(west, cell.south) < 0 or @ceiling.side_of(east - 1, cell.south) < 0)
+}
+
+// Its floor and ceiling are edges of the scene, which run its whole width without changing places.
+pub spec fn Trapezoid.is_gap_in(self, edges: [Edge]) -> Bool {
+  has_segment(edges, @floor)
+    and has_segment(edges, @ceiling)
+    and max(@floor.west.x, @ceiling.west.x) <= @west < @east <= min(@floor.east.x, @ceiling.east.x)
+    and @floor.stays_under(@ceiling, @west, @east)
+}
+
+// It's such a gap, and has some height.
+pub spec fn Trapezoid.is_open_in(self, edges: [Edge]) -> Bool {
+  opaque
+  @is_gap_in(edges) and not @floor.is_in_line_with(@ceiling)
 }
 
 pub spec fn any_holds(ground: [Trapezoid], point: Point) -> Bool {
