@@ -106,6 +106,12 @@ pub spec fn square_named(key: [u8]) -> Square? {
   }
 }
 
+pub spec fn key_holds(key: [u8], point: Point) -> Bool {
+  square_named(key) is some(square)
+    and square.west <= point.x < square.west + square.side
+    and square.south <= point.y < square.south + square.side
+}
+
 pub spec fn Cell.is_named(self, key: [u8]) -> Bool {
   square_named(key) == @square() and key.size == @level
 }

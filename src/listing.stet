@@ -1,16 +1,65 @@
 // One scene's line in the new catalog.
 import json { Json }
-import ./cover { Areas, Cover }
-import ./footprint
-import ./grid { Level }
+import ./cover { Areas, Cover, Listed }
+import ./footprint { has_ground, is_clear, is_usable }
+import ./grid { Cell, Level, Point, key_holds }
 import ./plan { Budget }
 import ./scene { Scene }
 
-pub data Listing { id: Text, full_count: Size, partial_count: Size, areas: Areas, line: Text }
+part proofs/listing
 
+pub data Listing {
+  id: Text,
+  full_cells: List<Text>,
+  partial_cells: List<Text>,
+  areas: Areas,
+  line: Text,
+}
+
+// These claims are about the keys, as the reseller reads them.
 pub fn Listing.of(scene: Scene, default_budget: Budget, max_level: Level) -> Listing {
+  spec edges = footprint.edges_of(scene.outline, scene.clouds)
+
+  // Every usable point on the map is in one of the cells.
+  claim every point: Point {
+    if grid.world.holds(point) and is_usable(edges, point) { result.cells_at(point) == 1 }
+  }
+
+  // No point is in two cells.
+  claim every point: Point { result.cells_at(point) <= 1 }
+
+  // Every point in a full cell is usable.
+  claim every key in result.full_cells {
+    every point: Point {
+      if key_holds(key, point) { is_usable(edges, point) }
+    }
+  }
+
+  // A full cell avoids all clouds and edges.
+  claim every key in result.full_cells {
+    any cell: Cell { cell.is_named(key) and is_clear(edges, cell) }
+  }
+
+  // A partial cell doesn't, but it has a usable point or a hairline.
+  claim every key in result.partial_cells {
+    any cell: Cell {
+      cell.is_named(key) and not is_clear(edges, cell) and has_ground(edges, cell)
+    }
+  }
+
+  // No cell is finer than the level that was asked for.
+  claim every key in result.full_cells + result.partial_cells { key.size <= max_level }
+
   // A scene's own budget comes before the command line's.
-  claim result.full_count + result.partial_count <= (scene.budget else default_budget)
+  claim result.full_cells.size + result.partial_cells.size <= (scene.budget else default_budget)
+
+  // The line has those two lists, under the scene's id.
+  claim any written: Line {
+    result.line == written.text()
+      and written.id == scene.id
+      and written.full_cells == result.full_cells
+      and written.partial_cells == result.partial_cells
+  }
 
   budget = scene.budget else default_budget
   cover = Cover.of(footprint.edges_of(scene.outline, scene.clouds), budget, max_level)
@@ -27,14 +76,22 @@ pub fn Listing.of(scene: Scene, default_budget: Budget, max_level: Level) -> Lis
     properties: scene.other_properties,
   }
 
+  proof counted_once(cover.cells)
+  text = line.text()
   Listing {
     id: scene.id,
-    full_count: line.full_cells.size,
-    partial_count: line.partial_cells.size,
+    full_cells: line.full_cells,
+    partial_cells: line.partial_cells,
     areas,
-    line: json.encode(line) + "\n",
+    line: text,
   }
 }
+
+spec fn Listing.cells_at(self, point: Point) -> Int {
+  keys_at(@full_cells, point) + keys_at(@partial_cells, point)
+}
+
+spec fn keys_at(list: [Text], point: Point) -> Int { list.count(key => key_holds(key, point)) }
 
 data Line {
   id: Text,
@@ -50,8 +107,23 @@ data Line {
 
 Line is Json { writes_null = true }
 
+fn Line.text(self) -> Text { json.encode(self) + "\n" }
+
 fn keys(cover: Cover, is_full: Bool) -> List<Text> {
-  cover.cells.filter(listed => listed.is_full == is_full).map(listed => listed.cell.key()).sorted()
+  // There's one key for each cell of that kind, and no other.
+  claim result.size == cover.cells.count(listed => listed.is_full == is_full)
+  claim every key in result {
+    any listed in cover.cells { listed.is_full == is_full and listed.cell.is_named(key) }
+  }
+
+  claim every point: Point {
+    keys_at(result, point) == listed_at(cover.cells, is_full, point)
+  }
+
+  chosen = cover.cells.filter(listed => listed.is_full == is_full)
+  names = chosen.map(listed => listed.cell.key())
+  proof same_holders(chosen, names)
+  names.sorted()
 }
 
 fn rounded(number: F64, places: Int) -> F64 {

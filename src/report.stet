@@ -15,10 +15,10 @@ pub fn Report.new() -> Report { Report {} }
 
 pub fn Report.add(edit self, listing: Listing) {
   name = printf.replace_control_chars(listing.id)
-  @rows.add(row(listing.full_count, listing.partial_count, listing.areas, name))
+  @rows.add(row(listing.full_cells.size, listing.partial_cells.size, listing.areas, name))
   @scene_count += 1
-  @full_count += listing.full_count
-  @partial_count += listing.partial_count
+  @full_count += listing.full_cells.size
+  @partial_count += listing.partial_cells.size
   @areas = @areas.plus(listing.areas)
 }
 
