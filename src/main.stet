@@ -11,6 +11,13 @@ import ./report { Report }
 // The only way that a file changes is by a save, which is all or nothing.
 claim never uses files except [files.read, io.save_with]
 
+// Every scene is listed with the budget and the level that were read from the command line.
+claim before Listing.of(_, budget, max_level) {
+  any cli.read<Options>(_, _, _, _, _) returned options {
+    budget == options.budget and max_level == options.max_level
+  }
+}
+
 // Lists each scene of a GeoJSON catalog as grid cells, and reports how much the cells overstate it.
 data Options {
   catalog: cli.FileOrDash,  // a FeatureCollection, or a Feature on each line; - is standard input
