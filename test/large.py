@@ -59,7 +59,30 @@ def ring_area(ring):
     return RADIUS_KM**2 * abs(total)
 
 
+def middle(key):
+    x, y, side = -180, -90, 360
+    for digit in key:
+        side /= 2
+        x, y = x + side * (digit in "13"), y + side * (digit in "23")
+    return x + side / 2, y + side / 2
+
+
+def surrounds(ring, x, y):
+    x += 360 * round((ring[0][0] - x) / 360)
+    level = [(a, b) for a, b in zip(ring, ring[1:]) if (a[1] > y) != (b[1] > y)]
+    return sum(x < x0 + (y - y0) * (x1 - x0) / (y1 - y0) for (x0, y0), (x1, y1) in level) % 2
+
+
+def check_row(row, name, full, partial, usable, listed):
+    columns = row.split(maxsplit=5)
+    assert columns[:2] + columns[5:] == [str(full), str(partial), name], row
+    assert abs(float(columns[2]) - usable) < 1e-3, row
+    assert abs(float(columns[3]) - (listed - usable)) < 1e-3 + listed * 1e-12, row
+    assert math.isclose(float(columns[4][:-1]), 100 * (listed / usable - 1), abs_tol=0.01), row
+
+
 def check(listing, budget, outline, clouds):
+    """Returns the figures that the scene's row in the report should be based on."""
     keys = sorted(listing["full_cells"] + listing["partial_cells"])
     assert len(keys) <= budget, "over budget"
     assert not any(b.startswith(a) for a, b in zip(keys, keys[1:])), "cells overlap"
@@ -78,6 +101,13 @@ def check(listing, budget, outline, clouds):
                 key = str(int(f"{column:b}") + 2 * int(f"{row:b}")).zfill(24)
                 assert any(key[:n] in partial for n in range(25)), "an edge is in no partial cell"
 
+    full = listing["full_cells"]
+    for x, y in map(middle, random.sample(full, min(len(full), 20))):
+        assert surrounds(outline, x, y), "a full cell is outside the outline"
+        assert not any(surrounds(cloud, x, y) for cloud in clouds), "a full cell is under a cloud"
+
+    return len(full), len(partial), usable, listed
+
 
 scenes = [scene(random.randint(1, 128), random.randint(0, 2), 6) for _ in range(5000)]
 scenes += [scene(10_000, 32, 100), scene(64, 1, 20_000), scene(2**63 - 1, 1, 6)]
@@ -90,5 +120,8 @@ assert len(report.splitlines()) == len(scenes) + 2
 with open("cells") as cells:
     listings = [json.loads(line) for line in cells]
 assert [listing["id"] for listing in listings] == [str(n) for n in range(len(scenes))]
-for listing, each in zip(listings, scenes):
-    check(listing, *each)
+figures = [check(listing, *each) for listing, each in zip(listings, scenes)]
+_header, *rows, total = report.decode().splitlines()
+for number, row in enumerate(rows):
+    check_row(row, str(number), *figures[number])
+check_row(total, f"total of {len(scenes):,} scenes", *map(sum, zip(*figures)))
