@@ -22,6 +22,14 @@ test "an id may be a number, and the properties may be null" {
   expect scene.id == "17" and scene.budget is none and scene.clouds.is_empty()
 }
 
+test "every polygon and every hole is read" {
+  rings = [1, 2, 3].map(n => "[[0, 0], [{n}, 0], [0, 1], [0, 0]]").join(",")
+  many = "[[{rings}], [{rings}], [{rings}]]"
+  scene = parsed(sample.replace("[[[[1, 1], [3, 1], [1, 3], [1, 1]]]]", many))
+  expected = [1.0, 2.0, 3.0].map(n => polygon([(0, 0), (n, 0), (0, 1), (0, 0)]).rings[0])
+  expect scene.clouds.map(cloud => cloud.rings) == [expected, expected, expected]
+}
+
 fn problem(good: Str, bad: Str) -> Text {
   _ = parsed(sample.replace(good, bad)) catch e { return "{e.path}: {e.reason}" }
   "none"

@@ -18,8 +18,8 @@ pub fn is_in_cell(point: Point, cell: Cell) -> Bool {
 // Sketches are drawn on a board of 8 by 8 squares, so that edges often meet, cross and overlap.
 pub type Peg = Int where 0 <= it <= 8
 pub data Shape { outer: [(Peg, Peg); 5], holes: Holes }
-pub type Holes = List<[(Peg, Peg); 3]> where it.size <= 2
-pub type Shapes = List<Shape> where it.size <= 2
+pub type Holes = List<[(Peg, Peg); 3]> where it.size <= 3
+pub type Shapes = List<Shape> where it.size <= 4
 
 // Where the middle of the board is, and how wide its squares are.
 pub table Place   | x: Int       | y: Int       | square: Int {

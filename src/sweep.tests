@@ -24,6 +24,14 @@ test "clouds that only cover the scene between them leave nothing" {
   expect ground_of([polygon([a, b, c, d])], [polygon([a, b, c]), polygon([a, c, d])]).is_empty()
 }
 
+test "clouds or holes that are piled up don't cancel each other" {
+  pile = List.filled(each(1..=5), box(0, 0, 3, 3))
+  expect ground_of([box(1, 1, 2, 2)], pile).is_empty()
+
+  holed = Polygon { rings: box(1, 1, 2, 2).rings + pile.flat_map(hole => hole.rings) }
+  expect ground_of([holed], []).is_empty()
+}
+
 test "a trapezoid isn't cut by corners that are elsewhere" {
   diamond = polygon([(1.0, 5.0), (2.0, 4.0), (3.0, 5.0), (2.0, 6.0)])
   expect ground_of([box(0, 0, 4, 1)], [diamond]).size == 1
