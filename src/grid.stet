@@ -33,12 +33,16 @@ pub fn from_degrees(degrees: F64) -> Coordinate {
     else panic("degrees are checked as they're read")
 }
 
-// A cell is inside the top one, and a whole number of its own sides from that one's corner.
-pub data Cell { west: Coordinate, south: Coordinate, level: Level }
+pub type Cell {
+  pub readonly west: Coordinate,
+  pub readonly south: Coordinate,
+  pub readonly level: Level,
+}
   where -half_turn <= west <= half_turn - (full_turn >> level),
-    -quarter_turn <= south <= 3 * quarter_turn - (full_turn >> level),
-    (west + half_turn) % (full_turn >> level) == 0,
-    (south + quarter_turn) % (full_turn >> level) == 0
+    -quarter_turn <= south <= 3 * quarter_turn - (full_turn >> level)
+  // No cell is off the grid: it's a whole number of its own sides from the top cell's corner.
+  claim (@west + half_turn) % (full_turn >> @level) == 0
+  claim (@south + quarter_turn) % (full_turn >> @level) == 0
 
 // To be square, the top cell goes on past the north pole. Nothing is ever in that half of it.
 pub const world = Cell { west: -half_turn, south: -quarter_turn, level: 0 }
@@ -69,7 +73,6 @@ pub spec fn Cell.is_apart_from(self, other: Cell) -> Bool {
 // Returns the quarters in the order of their digits: southwest, southeast, northwest, northeast.
 pub fn Cell.quarters(self) -> [Cell; 4] {
   require @level < finest_level
-  claim never panics  // So each quarter is on the grid.
   claim every point: Point {
     @holds(point) == any quarter in result { quarter.holds(point) }
   }

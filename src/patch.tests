@@ -1,12 +1,12 @@
 import ./footprint { Polygon }
-import ./sketches { box, polygon }
+import ./sketches { box, cell_at, polygon }
 
 fn scene(outline: Polygon, clouds: [Polygon]) -> Patch {
   Patch.whole(footprint.edges_of([outline], clouds))
 }
 
 // This runs from 0° to 45° both ways.
-const square = Cell { west: 0, south: 0, level: 3 }
+const square = cell_at(west: 0, south: 0, level: 3)
 
 test "a patch tightens to the smallest cell that it fits, down to the finest allowed" {
   expect scene(box(0, 0, 45, 45), []).tightened(24)?.cell == square
@@ -34,7 +34,7 @@ test "a hairline needs a cell, even where it's too thin to hold a point" {
   // It climbs 600 m for each unit that it goes east, and is only 6 cm tall. So after 22.5° it holds
   // no point until far past this cell.
   hairline = polygon([(0, 0), (0.000000002, 45), (0.000000002, 45.000001)])
-  cell = Cell { west: 0, south: grid.full_turn / 16 + 10 * (grid.full_turn >> 24), level: 24 }
+  cell = cell_at(west: 0, south: grid.full_turn / 16 + 10 * (grid.full_turn >> 24), level: 24)
   expect scene(hairline, []).narrowed(cell).tightened(24)?.cell == cell
 }
 
@@ -54,6 +54,6 @@ test "a cell is full only if it's inside the outline, and clear of all clouds an
 }
 
 test "the date line isn't an edge of a scene that crosses it" {
-  beside = Cell { west: each(-180, 135) * grid.degree, south: 0, level: 3 }
+  beside = cell_at(west: each(-180, 135) * grid.degree, south: 0, level: 3)
   expect scene(box(130, -1, -130, 46), []).narrowed(beside).is_full()
 }

@@ -1,4 +1,5 @@
 import ./grid { degree, half_turn, quarter_turn }
+import ./sketches { cell_at }
 
 fn line(x0: Coordinate, y0: Coordinate, x1: Coordinate, y1: Coordinate) -> Segment {
   Segment.between(Point { x: x0, y: y0 }, Point { x: x1, y: y1 })
@@ -10,7 +11,7 @@ test "a segment touches a cell if a walk along it does" (x0: Step, y0: Step, x1:
   // The cell is three steps wide. Each length up to 7 divides 840, so the walk lands on every
   // border that it crosses.
   step = 15 * degree
-  cell = Cell { west: 0, south: 0, level: 3 }
+  cell = cell_at(west: 0, south: 0, level: 3)
   is_reached = any t in 0..=840 {
     0 <= 840 * x0 + t * (x1 - x0) <= 840 * 3 and 0 <= 840 * y0 + t * (y1 - y0) <= 840 * 3
   }
@@ -19,7 +20,7 @@ test "a segment touches a cell if a walk along it does" (x0: Step, y0: Step, x1:
 }
 
 test "one unit decides whether a long segment touches a corner" {
-  cell = Cell { west: 0, south: 0, level: 24 }
+  cell = cell_at(west: 0, south: 0, level: 24)
   expect line(-quarter_turn, quarter_turn, quarter_turn, -quarter_turn).touches(cell)
   expect not line(-quarter_turn, quarter_turn - 1, quarter_turn, -quarter_turn).touches(cell)
 }

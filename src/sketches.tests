@@ -1,6 +1,6 @@
 // Scenes for tests, and a model of what's usable that shares no geometry with the program.
 import ./footprint { Edge, Polygon }
-import ./grid { Cell, Point, degree, full_turn, half_turn }
+import ./grid { Cell, Coordinate, Level, Point, degree, full_turn, half_turn }
 
 pub fn polygon(corners: [(F64, F64)]) -> Polygon {
   ring = corners.map(((x, y)) => Point { x: grid.from_degrees(x), y: grid.from_degrees(y) })
@@ -13,6 +13,17 @@ pub fn box(west: F64, south: F64, east: F64, north: F64) -> Polygon {
 
 pub fn is_in_cell(point: Point, cell: Cell) -> Bool {
   cell.west <= point.x < cell.east() and cell.south <= point.y < cell.north()
+}
+
+pub fn cell_at(west: Coordinate, south: Coordinate, level: Level) -> Cell {
+  var cell = grid.world
+  while cell.level < level {
+    cell = cell.quarters().first_where(quarter => is_in_cell(Point { x: west, y: south }, quarter))
+      else panic("the corner is on the map")
+  }
+
+  if (cell.west, cell.south) != (west, south) { panic("no such cell is on the grid") }
+  cell
 }
 
 // Sketches are drawn on a board of 8 by 8 squares, so that edges often meet, cross and overlap.
