@@ -106,7 +106,7 @@ fn swap_in(edit patches: List<Patch>, at: Size, take parts: List<Patch>) {
 
   // Saying where each patch has gone keeps the search for this proof short.
   spec last = (old patches).size - 1
-  prove every i, part in old parts { patches[last + i].cell == part.cell }
+  prove every i, part in old parts { patches[last + i].cell == part.cell }  // They go last.
   prove every i, patch in old patches {
     i == at or patches[if i == last { at } else { i }].cell == patch.cell
   }

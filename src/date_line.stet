@@ -41,7 +41,6 @@ pub fn flatten(ring: [Point]) -> List<Segment> {
     to = corners[(at + 1) % corners.size]
     step = if is_side_of_band(corners, at) { to.x - from.x } else { short_way(to.x - from.x) }
     copies = on_map(from, to, step)
-    prove from == corner_at(corners, at) and to == corner_at(corners, at + 1)
     proof paths_join(segments, copies, first, from, to, travel, step)
     segments.append(copies)
     travel += step

@@ -34,11 +34,7 @@ fn layer_edges(layer: Layer, polygons: [Polygon]) -> List<Edge> {
 
   var edges = List<Edge>()
   for polygon, shape in polygons {
-    invariant are_closed(edges)
-
     for number, corners in shape.rings {
-      invariant are_closed(edges)
-
       more = ring_edges(Ring { layer, polygon, number }, corners)
       proof closed_when_joined(edges, more)
       edges.append(more)
@@ -51,9 +47,7 @@ fn layer_edges(layer: Layer, polygons: [Polygon]) -> List<Edge> {
 fn ring_edges(ring: Ring, corners: [Point]) -> List<Edge> {
   claim are_closed(result)
 
-  segments = date_line.flatten(corners)
-  proof one_ring(segments, ring)
-  segments.map(segment => Edge { segment, ring })
+  date_line.flatten(corners).map(segment => Edge { segment, ring })
 }
 
 pub spec fn are_closed(edges: [Edge]) -> Bool {

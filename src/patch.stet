@@ -69,6 +69,7 @@ pub fn Patch.tightened(take self, max_level: Level) -> Patch? {
 
   var patch = self
   while patch.cell.level < max_level {
+    // It only moves to a quarter that has ground.
     invariant not patch.ground.is_empty()
 
     // Shrinking loses no usable point.

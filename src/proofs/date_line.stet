@@ -36,10 +36,6 @@ proof fn laps_repeat(a: Int, b: Int, step: Int) {
   require is_same_meridian(a, b)
   claim every x in -half_turn..half_turn {
     laps(a + step, x) - laps(a, x) == laps(b + step, x) - laps(b, x)
-  } by {
-    turns = (a - b).floor_div(full_turn)
-    prove laps(a, x) == laps(b, x) + turns
-    prove laps(a + step, x) == laps(b + step, x) + turns
   }
 }
 
@@ -56,13 +52,6 @@ proof fn paths_join(
   claim is_path(first + second, from, to, travel + step)
 
   laps_repeat(from.x + travel, middle.x, step)
-  prove is_same_meridian(from.x + travel + step, to.x)
-  prove every x in -half_turn..half_turn {
-    crosses_each_lap(first + second, from.x, travel + step, x)
-  } by {
-    prove crossings(first + second, x) == crossings(first, x) + crossings(second, x)
-    prove crosses_each_lap(first, from.x, travel, x) and crosses_each_lap(second, middle.x, step, x)
-  }
 }
 
 // A path back to its start has no loose ends, and crosses each meridian once for each turn.

@@ -1,22 +1,11 @@
 part of footprint
 
-proof fn one_ring(segments: [Segment], ring: Ring) {
-  require is_closed(segments)
-
-  spec edges = segments.map(segment => Edge { segment, ring })
-  claim are_closed(edges)
-
-  prove segments_of(edges, ring) == segments
-  prove every other: Ring { other == ring or segments_of(edges, other).is_empty() }
-}
-
 proof fn closed_when_joined(a: [Edge], b: [Edge]) {
   require are_closed(a), are_closed(b)
   claim are_closed(a + b)
 
   prove every ring: Ring { is_closed(segments_of(a + b, ring)) } by {
     prove segments_of(a + b, ring) == segments_of(a, ring) + segments_of(b, ring)
-    prove is_closed(segments_of(a, ring)) and is_closed(segments_of(b, ring))
   }
 }
 
@@ -27,12 +16,9 @@ pub proof fn far_north_is_outside(edges: [Edge], x: Coordinate) {
   spec point = grid.far_north(x)
   claim not is_usable(edges, point)
 
-  prove every edge in edges { edge.segment.passes_under(point) == edge.segment.spans(x) }
   prove every ring: Ring { not is_in_ring(edges, ring, point) } by {
-    prove is_closed(segments_of(edges, ring))
     prove crossings(segments_of(edges, ring), x)
       == edges.count(edge => edge.ring == ring and edge.segment.spans(x))
-    prove count_under(edges, ring, point) == crossings(segments_of(edges, ring), x)
   }
 }
 
@@ -65,7 +51,6 @@ proof fn walk_from_corner(edges: [Edge], ring: Ring, cell: Cell, point: Point) {
       segment.step_north(edge.segment, cell, corner, point)
     }
 
-    prove count_under(edges, ring, point) == count_under(edges, ring, corner)
     return
   }
 
@@ -75,7 +60,6 @@ proof fn walk_from_corner(edges: [Edge], ring: Ring, cell: Cell, point: Point) {
 
   // Those ends come in pairs.
   prove is_closed(segments_of(edges, ring))
-  prove date_line.ends_under(segments_of(edges, ring), point) % 2 == 0
 }
 
 // On a step east, the count of edges below goes up or down by one for each that ends there.

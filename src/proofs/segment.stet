@@ -111,6 +111,7 @@ proof fn separated(line: Segment, cell: Cell) {
   prove every way: Fraction {
     if line.is_in_at(cell, way) { not is_separated(line, cell) }
   } by {
+    // This goes for its longitude as well as its latitude.
     on_the_way(line.west.x, line.run(), cell.west, cell.east(), way)
     on_the_way(line.west.y, line.rise(), cell.south, cell.north(), way)
   }
@@ -150,13 +151,10 @@ pub proof fn step_east(line: Segment, cell: Cell, from: Point, to: Point) {
 
   if line.run() == 0 {
     enters(line, cell)
-    corners_bound_side(line, cell.west, cell.south, cell.east(), cell.north(), to)
     return
   }
 
   same_side(line, cell, from, to)
-  prove if to.x == line.west.x { (line.side_of(to.x, to.y) >= 0) == (line.west.y <= to.y) }
-  prove if to.x == line.east.x { (line.side_of(to.x, to.y) >= 0) == (line.east.y <= to.y) }
 }
 
 proof fn same_side(line: Segment, cell: Cell, a: Point, b: Point) {
