@@ -4,6 +4,7 @@
 - **Which grid does the reseller use?** The spec only says square cells that divide into four. We use squares of longitude and latitude, named by quadkeys, since they reach the poles. Web Mercator tiles have keys that look the same and mean other places, so confirm this before sending a catalog.
 - **Does a cell that only touches an edge avoid it?** We say no, which is safe on either reading. So a scene that is exactly one cell is listed as one partial cell.
 - **Which file formats do the two companies use?** We read GeoJSON, and write JSON Lines.
+- **Does ground that's thinner than 27 nanometers count?** It may hold none of the points that the proofs are about. We list the cells that such a hairline crosses, since leaving out usable ground is the worse mistake. But we only look at meridians that are 27 nanometers apart. So one that runs almost due north can lose its tip, or keep partial cells under a cloud that it crosses between two of them.
 
 ## Rules that must always hold
 1. Every usable part of a scene lies within one of its cells, on either side of the date line.
@@ -12,6 +13,9 @@
 4. A scene never has more cells than its budget.
 5. The report tells how much ground a listing claims beyond the usable picture.
 6. A run that fails never leaves half a catalog, and no run overwrites its input.
+7. Every point in a full cell is usable, and a listed cell that avoids all clouds and edges is marked full.
+8. Every listed cell has usable ground, or a hairline (see above).
+9. Each key names its own cell, which is on the grid and no finer than `--max-level`.
 
 ## Other rules
 - If any scene has a mistake, every faulty scene is reported and nothing is written.

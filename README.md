@@ -64,24 +64,41 @@ On one core, 200,000 scenes with three clouds each take about a minute and 30 MB
 grows with the square of a large budget.
 
 ## What's proved, and what's tested
-These are proved for any edges, budget and level (`Cover.of` in src/cover.stet). A point here is one
-whose coordinates are whole numbers of the program's unit, about 27 nanometers.
+These are proved of the keys in `full_cells` and `partial_cells`, read as Output describes, for any
+scene, budget and level (`Listing.of` in src/listing.stet). A point here is one whose coordinates are
+whole numbers of the program's unit, about 27 nanometers. It's usable if it's inside the outline, and
+outside the holes and clouds, once their rings are laid flat on the map.
 
+- Each key names a cell of the grid, at a level no finer than `--max-level`.
 - Every usable point is in one of the scene's cells.
-- No edge of the outline, a hole or a cloud enters or touches a full cell, and that cell's southwest
-  corner is usable.
 - No point is in two of a scene's cells.
-- A scene has no more cells than its budget.
+- A scene has no more cells than its `cell_budget`, or `--budget` if it has none.
+- Every point in a full cell is usable, and no edge of the outline, a hole or a cloud enters or
+  touches that cell.
+- Any listed cell of which that's true is marked full.
+- Every listed cell has a usable point, or else a hairline: two edges, not on one line, that pass
+  between two of its neighboring points. The proof doesn't say that a hairline is usable. Tests
+  check that the cells of generated scenes each have some usable area, and NOTES.md has the known
+  exception.
 
-The compiler also checks that the only way a file is changed is by the library's all-or-nothing save.
+These are proved of the steps on the way:
 
-The proofs begin with a scene's edges on the flat map, and end with its list of cells. So these are
-only tested:
+- Every ring is closed once it's laid flat, even across the date line or around a pole.
+- So subtracting the clouds from the outline never crashes.
+- The formula for which side of an edge a point is on agrees with the edge's latitude there.
 
-- Reading the catalog, and turning rings into edges, including at the date line and the poles.
-- The formula for which side of an edge a point is on, which the code shares with the proofs'
-  definition of usable. Tests compare the usable ground with a separate model's.
-- Naming the cells, and writing them out as full or partial.
-- The areas and the report.
+The proofs take Stet's library on trust. The compiler also checks that the only way a file is changed
+is by the library's all-or-nothing save.
+
+These are only tested:
+
+- Reading the catalog and the command line.
+- That a ring holds the right ground once it's laid flat. Tests compare generated rings with a model
+  of the globe, including rings that go around a pole, have corners at both 180° and -180°, or are
+  as wide as the world.
+- That each scene's line reaches the file as the right JSON. The proofs end where the id and the two
+  lists of keys are given to the JSON writer.
+- The areas and the report. A script works them out separately for 5,000 scenes.
 - That the best splits are chosen. Tests compare them with every other choice, for budgets up to 12.
-- That a run ends without a crash, writes nothing after a mistake, and doesn't overwrite its input.
+- That the rest of a run doesn't crash, and that a run ends, writes nothing after a mistake, and
+  doesn't overwrite its input. Overflows and indexes that aren't proved safe are checked at run time.
