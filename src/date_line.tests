@@ -49,6 +49,11 @@ test "a side that runs along the date line may change its name for it on the way
   expect flattened(ring).filter(s => s.0 >= -180) == [(179, 0, 180, 0), (179, 3, 180, 3)]
 }
 
+test "a slit along the date line, in a scene that crosses it, isn't a band around the world" {
+  ring = [(179, 0), (180, 0), (180, 1), (-180, 1), (-180, 0), (-179, 0), (-179, 2), (179, 2)]
+  expect_ground(ring, (x, y) => x.abs() > 179 and 0 < y < 2)
+}
+
 test "a ring that stays in one hemisphere encloses that pole, even if it loops back on its way" {
   hemisphere = each(1, -1)
   ring = [(-120, 5), (0, 5), (100, 5), (100, 80), (10, 80), (10, 1), (120, 1)]
