@@ -162,6 +162,18 @@ test "a ring may run along the date line by both its names" (
   expect_as_on_globe(ring + others.map(corner => corner.degrees()))
 }
 
+// The right answer comes from the ring in degrees east, so it takes no rule about the date line.
+test "a ring that crosses the date line holds the same ground, whatever it calls that line" (
+  parallels: [Parallel; 5],
+) {
+  crossing: List<(Int, Int)> = [(216, 15), (144, 15)]
+  arcs = arcs_of(crossing + parallels.map(parallel => (180, 30 * parallel)))
+
+  var written: List<(Int, Int)> = [(-144, 15), (144, 15)]
+  for parallel in parallels { written.push((each(180, -180), 30 * parallel)) }
+  expect_ground(written, (x, y) => encloses(arcs, x, y))
+}
+
 type Height = Int where -2 <= it <= 3
 type Start = Int where 0 <= it < 8
 
