@@ -24,7 +24,7 @@
 - One JSON document has to be under 1 GiB, which is the parser's limit. A file of lines has none.
 - A ring needs at least four positions, and has to end where it starts. It may wind either way. If it crosses itself, ground that it encloses twice is outside it.
 - Longitudes may run from -360 to 360. Coordinates with up to nine decimal places are exact, and others are rounded to about 27 nanometers.
-- An edge from 180° to -180° has no width, unless the edges before and after it both run along the date line, one north and one south, as in a box as wide as the world.
+- An edge from 180° to -180° has no width, unless the edges before and after it both run along the date line, one north and one south, as in a box as wide as the world. Even then it has none if another edge of the ring crosses the date line, other than along a pole. The same goes for any two longitudes that are 360° apart, such as 0° and 360°.
 - An edge of exactly half a turn goes east if its longitude rises by 180°, and otherwise west.
 - The pole that's nearer to a ring is the one on the side of its mean latitude, with each edge weighted by its width. If that's 0, it's the south pole.
 - Every edge in the input keeps the cells that it touches from being full, even a seam between two polygons of one outline. So does a pole that a ring encloses.

@@ -33,13 +33,15 @@ pub fn flatten(ring: [Point]) -> List<Segment> {
   corners.dedup()
   if corners.size > 1 and corners.first() == corners.last() { _ = corners.pop() }
 
+  may_be_band = not crosses_date_line(corners)
   var segments = List<Segment>(), travel = i128(0), latitude_sum = i128(0)
   spec first = corner_at(corners, 0)
   for at, from in corners {
     invariant is_path(segments, first, corner_at(corners, at), travel)
 
     to = corners[(at + 1) % corners.size]
-    step = if is_side_of_band(corners, at) { to.x - from.x } else { short_way(to.x - from.x) }
+    is_band = may_be_band and is_side_of_band(corners, at)
+    step = if is_band { to.x - from.x } else { short_way(to.x - from.x) }
     copies = on_map(from, to, step)
     proof paths_join(segments, copies, first, from, to, travel, step)
     segments.append(copies)
@@ -73,6 +75,18 @@ fn is_side_of_band(corners: [Point], at: Size) -> Bool {
     and before.x == from.x
     and to.x == after.x
     and (before.y < from.y) == (after.y < to.y)
+}
+
+// A box as wide as the world never leaves the map. In a ring that does, what looks like its side is
+// a slit along the date line. An edge along a pole doesn't count, since it stays in one place.
+fn crosses_date_line(corners: [Point]) -> Bool {
+  for at, from in corners {
+    to = corners[(at + 1) % corners.size]
+    if from.y == to.y and to.y.abs() == quarter_turn { continue }
+    if (to.x - from.x).abs() > half_turn and not is_side_of_band(corners, at) { return true }
+  }
+
+  false
 }
 
 // Returns each copy of an edge that reaches the map, given how far east the edge goes.

@@ -38,6 +38,13 @@ test "a box as wide as the world is a band" {
     == [(-180, 5, 180, 5), (-180, 9, 180, 9)]
 }
 
+test "a band that reaches a pole may have a corner anywhere along it" {
+  expect_ground(
+    [(-180, 80), (180, 80), (180, 90), (each(-100, 0, 100), 90), (-180, 90)],
+    (_, y) => y > 80,
+  )
+}
+
 test "a ring around a pole is closed along that pole, whichever way it goes" {
   (hemisphere, direction) = (each(1, -1), each(1, -1))
   segments = flattened([-120, 0, 120].map(x => (x * direction, 85 * hemisphere)))
@@ -108,12 +115,21 @@ fn arcs_of(ring: [(Int, Int)]) -> List<Arc> {
     .filled_by(ring.size, at => (ring[at], ring[(at + 1) % ring.size]))
     .filter(((from, to)) => from != to)
   northward = moves.map(((from, to)) => if from.0 == to.0 { to.1 - from.1 } else { 0 })
-  List.filled_by(moves.size, at => {
-    (from, to) = moves[at]
+  var band_sides = List<Int>(), leaves_map = false
+  for at, (from, to) in moves {
     turns_back =
       northward[(at + moves.size - 1) % moves.size] * northward[(at + 1) % moves.size] < 0
+    if (to.0 - from.0).abs() == 360 and turns_back {
+      band_sides.push(at)
+    } else if (to.0 - from.0).abs() > 180 and (from.1 + to.1).abs() < 180 {
+      leaves_map = true
+    }
+  }
+
+  List.filled_by(moves.size, at => {
+    (from, to) = moves[at]
     var step = to.0 - from.0
-    if not (step.abs() == 360 and turns_back) {
+    if leaves_map or not band_sides.has(at) {
       while step.abs() > 180 { step -= 360 * step.sign() }
     }
 
