@@ -44,6 +44,14 @@ test "a mistake doesn't hide what comes after it" {
     == ["a", "line 1: features[1].id: is the id of an earlier scene", "b"]
 }
 
+test "a broken first line is blamed itself, and doesn't hide the others" {
+  expect entries([`{"type":"Feature"`, feature("a"), feature("a")].join("\n")) == [
+    "line 1, column 18: must be JSON, but ends too soon",
+    "a",
+    "line 3: id: is the id of an earlier scene",
+  ]
+}
+
 test "a syntax error in a long document has its own line" {
   expect entries("\n\{\n\"type\":\n?\n}")
     == ["line 4, column 1: must be JSON, but has a syntax error"]
