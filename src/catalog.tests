@@ -52,6 +52,50 @@ test "a broken first line is blamed itself, and doesn't hide the others" {
   ]
 }
 
+type Length = Int where 1 <= it <= 70
+type Damage = intact | cut_at(Length) | repeated_name | bad_number | bad_type
+
+fn damaged(id: Str, damage: Damage) -> Text {
+  match damage {
+    :intact => feature(id)
+    :cut_at(length) => feature(id).first_bytes(length)
+    :repeated_name => feature(id).replace(`"geometry"`, `"id"`)
+    :bad_number => feature(id).replace("[]", "[NaN]")
+    :bad_type => feature(id).replace("Polygon", "Point")
+  }
+}
+
+// It ends with whole lines, since a run of cut ones can be the start of one long document.
+test "each line gets the same verdict, whether or not a good line comes first" (
+  damages: [Damage; 3],
+) {
+  lines = List.filled_by(6, at => damaged("{at}", damages.get(at) else :intact)).join("\n")
+  expect entries("\n{lines}") == entries("{feature("good")}\n{lines}")[1..]
+}
+
+test "a collection is read whole, wherever its lines end" (line_ends: [Bool; 7]) {
+  pieces = [
+    "\{",
+    `"type":"FeatureCollection","features":[`,
+    feature("a"),
+    ",",
+    feature("b"),
+    "]",
+    "}",
+  ]
+  var text = ""
+  for at, piece in pieces {
+    text.add(if line_ends[at] { "{piece}\n" } else { piece })
+  }
+
+  expect entries(text) == ["a", "b"]
+}
+
+test "a missing comma in a collection is one mistake" {
+  text = collection(["a", "b"]).replace(`[{`, "[\n\{").replace(`},{`, "}\n\{").replace("}]", "}\n]")
+  expect entries(text) == ["line 3, column 1: must be JSON, but has a syntax error"]
+}
+
 test "a syntax error in a long document has its own line" {
   expect entries("\n\{\n\"type\":\n?\n}")
     == ["line 4, column 1: must be JSON, but has a syntax error"]
