@@ -19,8 +19,9 @@
 
 ## Other rules
 - If any scene has a mistake, every faulty scene is reported and nothing is written.
+- If the first line isn't JSON by itself, the first ten lines decide whether it's a broken line or the start of one long document. In a long document, only the first mistake in the JSON itself is reported.
 - An empty file is a mistake, but a FeatureCollection with no features gives an empty catalog.
-- A mistake inside a FeatureCollection is given by its path, with the line that the collection starts on.
+- A mistake inside a FeatureCollection is given by its path, with the line that the collection starts on. A repeated name, or text that isn't UTF-8, gets only that line.
 - One JSON document has to be under 1 GiB, which is the parser's limit. A file of lines has none.
 - A ring needs at least four positions, and has to end where it starts. It may wind either way. If it crosses itself, ground that it encloses twice is outside it.
 - Longitudes may run from -360 to 360. Coordinates with up to nine decimal places are exact, and others are rounded to about 27 nanometers.

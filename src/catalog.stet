@@ -9,21 +9,54 @@ pub type Entry = scene(Scene) | mistake(Text)
 // Passes on each scene or mistake in order. Lines are read one at a time, so there may be any
 // number.
 pub fn each_entry<E>(take input: io.Reader, handle: fn(Entry) fails E) {
-  var ids = Set<Text>(), line_number = 0, is_empty = true
-  while input.read_line() is some(line) {
-    line_number += 1
-    if line.trim().is_empty() { continue }
-
-    if is_empty and not is_whole_document(line) {
-      return read_document(concat([line, "\n", input.read_all()]), line_number, edit ids, handle)
-    }
-
-    is_empty = false
-    read_document(line, line_number, edit ids, handle)
-  }
+  opening = read_opening(edit input)
 
   // A failed export is likelier than an empty archive, and mustn't wipe out the last listing.
-  if is_empty { handle(:mistake("the catalog is empty")) }
+  first = opening.find_where(has_text) else return handle(:mistake("the catalog is empty"))
+
+  var ids = Set<Text>()
+  if not are_separate(opening.filter(has_text)) and not is_whole_document(opening[first]) {
+    source = concat([opening[first..].join("\n"), "\n", input.read_all()])
+    return read_document(source, first + 1, edit ids, handle)
+  }
+
+  for at, line in opening {
+    if has_text(line) { read_document(line, at + 1, edit ids, handle) }
+  }
+
+  var line_number = opening.size
+  while input.read_line() is some(line) {
+    line_number += 1
+    if has_text(line) { read_document(line, line_number, edit ids, handle) }
+  }
+}
+
+// This many lines show which kind of catalog it is, even if a few of them are broken.
+const opening_lines = 10
+
+fn read_opening(edit input: io.Reader) -> List<List<u8>> {
+  var lines = List<List<u8>>(), count = 0
+  while count < opening_lines and input.read_line() is some(line) {
+    if has_text(line) { count += 1 }
+    lines.push(line)
+  }
+
+  lines
+}
+
+fn has_text(line: [u8]) -> Bool { not line.trim().is_empty() }
+
+// Inside a document, an object only follows a bracket, a comma or a colon. So this is never true of
+// several lines of a valid one.
+fn are_separate(lines: [List<u8>]) -> Bool {
+  var fresh_starts = 0
+  for at in 1..lines.size {
+    carries_on = lines[at - 1].trim().last() is some('[' | ',' | ':')
+    if lines[at].trim().starts_with("\{") and not carries_on { fresh_starts += 1 }
+  }
+
+  // Just one, among four lines or more, is likelier to be a missing comma.
+  fresh_starts >= min(2, lines.size / 2)
 }
 
 fn is_whole_document(line: [u8]) -> Bool {
