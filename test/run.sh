@@ -25,4 +25,6 @@ cp archive original
 ln -s archive link
 refused archive --out link
 refused - --out archive < archive
+refused - --out archive <> archive
+{ read -r _heading; refused - --out archive; } < archive
 cmp archive original
