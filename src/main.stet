@@ -34,11 +34,11 @@ type Refusal = output_is_input | mistakes(Int)
 
 // Opens the catalog, unless saving the output would replace it.
 fn open_catalog(options: Options) -> io.Reader {
-  if options.catalog.path() is some(path) {
-    if io.is_same_file(path, options.out.path()) { fail Refusal.output_is_input }
-    return io.reader(path)
-  }
+  source: Path = options.catalog.path() else "/dev/stdin"
+  if io.is_same_file(source, options.out.path()) { fail Refusal.output_is_input }
+  if options.catalog.path() is some(path) { return io.reader(path) }
 
+  // On some systems, /dev/stdin doesn't lead to the file.
   redirected = io.open_stdin() else return io.stdin()
   if io.stat(options.out.path()) is some(out) and out.is_same_file(redirected.stat()) {
     fail Refusal.output_is_input
