@@ -28,6 +28,7 @@ pub spec fn ends_under(segments: [Segment], point: Point) -> Int {
 pub fn flatten(ring: [Point]) -> List<Segment> {
   // Any ring is closed on the map, even if it crosses the date line or goes around a pole.
   claim is_closed(result)
+  claim if ring.is_empty() { result.is_empty() }
 
   var corners = copy ring
   corners.dedup()

@@ -25,16 +25,38 @@ pub fn edges_of(outline: [Polygon], clouds: [Polygon]) -> List<Edge> {
   // Every ring of a scene is closed on the map.
   claim are_closed(result)
 
+  // Each ring is there under its own name, and nothing else is.
+  claim every ring: Ring {
+    polygons = if ring.layer == :outline { outline } else { clouds }
+    segments_of(result, ring) == date_line.flatten(corners_of(polygons, ring))
+  }
+
   proof closed_when_joined(layer_edges(:outline, outline), layer_edges(:cloud, clouds))
   layer_edges(:outline, outline) + layer_edges(:cloud, clouds)
 }
 
 fn layer_edges(layer: Layer, polygons: [Polygon]) -> List<Edge> {
   claim are_closed(result)
+  claim every ring: Ring {
+    segments_of(result, ring)
+      == if ring.layer == layer { date_line.flatten(corners_of(polygons, ring)) } else { [] }
+  }
 
   var edges = List<Edge>()
   for polygon, shape in polygons {
+    invariant every ring: Ring {
+      is_done = ring.layer == layer and ring.polygon < polygon
+      segments_of(edges, ring)
+        == if is_done { date_line.flatten(corners_of(polygons, ring)) } else { [] }
+    }
+
     for number, corners in shape.rings {
+      invariant every ring: Ring {
+        is_done = ring.layer == layer and (ring.polygon, ring.number) < (polygon, number)
+        segments_of(edges, ring)
+          == if is_done { date_line.flatten(corners_of(polygons, ring)) } else { [] }
+      }
+
       more = ring_edges(Ring { layer, polygon, number }, corners)
       proof closed_when_joined(edges, more)
       edges.append(more)
@@ -46,8 +68,17 @@ fn layer_edges(layer: Layer, polygons: [Polygon]) -> List<Edge> {
 
 fn ring_edges(ring: Ring, corners: [Point]) -> List<Edge> {
   claim are_closed(result)
+  claim every other: Ring {
+    segments_of(result, other) == if other == ring { date_line.flatten(corners) } else { [] }
+  }
 
   date_line.flatten(corners).map(segment => Edge { segment, ring })
+}
+
+// A ring that the scene doesn't have has no corners.
+pub spec fn corners_of(polygons: [Polygon], ring: Ring) -> [Point] {
+  shape = polygons.get(ring.polygon) else return []
+  shape.rings.get(ring.number) else []
 }
 
 pub spec fn are_closed(edges: [Edge]) -> Bool {
