@@ -127,12 +127,18 @@ pub spec fn is_hairline(edges: [Edge], below: Point, above: Point) -> Bool {
   }
 }
 
+// The point is in some polygon's first ring, and in none of that polygon's others.
 pub spec fn is_in_layer(edges: [Edge], layer: Layer, point: Point) -> Bool {
   any outer: Ring {
     outer.layer == layer
-      and outer.is_outer()
+      and outer.number == 0
       and is_in_ring(edges, outer, point)
-      and not any hole: Ring { hole.is_hole_in(outer) and is_in_ring(edges, hole, point) }
+      and not any hole: Ring {
+        hole.layer == layer
+          and hole.polygon == outer.polygon
+          and hole.number > 0
+          and is_in_ring(edges, hole, point)
+      }
   }
 }
 
