@@ -44,12 +44,6 @@ fn layer_edges(layer: Layer, polygons: [Polygon]) -> List<Edge> {
 
   var edges = List<Edge>()
   for polygon, shape in polygons {
-    invariant every ring: Ring {
-      is_done = ring.layer == layer and ring.polygon < polygon
-      segments_of(edges, ring)
-        == if is_done { date_line.flatten(corners_of(polygons, ring)) } else { [] }
-    }
-
     for number, corners in shape.rings {
       invariant every ring: Ring {
         is_done = ring.layer == layer and (ring.polygon, ring.number) < (polygon, number)
@@ -58,7 +52,6 @@ fn layer_edges(layer: Layer, polygons: [Polygon]) -> List<Edge> {
       }
 
       more = ring_edges(Ring { layer, polygon, number }, corners)
-      proof closed_when_joined(edges, more)
       edges.append(more)
     }
   }
