@@ -31,7 +31,8 @@ The catalog is a GeoJSON FeatureCollection, or has a Feature on each line. `-` r
 Lines are read one at a time, so use them for a large archive. Each Feature has:
 
 - `id`, a string or a number that no other scene has.
-- `geometry`, the outline, as a Polygon or a MultiPolygon. Its holes are unusable.
+- `geometry`, the outline, as a Polygon or a MultiPolygon. A hole is cut out of its own polygon
+  only, so it's unusable unless another polygon covers it.
 - `properties.clouds`, optionally, as a Polygon or a MultiPolygon. Clouds and holes may overlap each
   other, and reach outside the outline.
 - `properties.cell_budget`, optionally, which takes the place of `--budget`.
@@ -59,15 +60,21 @@ It searches for the splits that leave the least false area within the budget, an
 that leads to no gain. The search stops once its plan can't be beaten. If it passes
 16 × (budget + 128) explored cells before then, it takes the best plan that it has.
 
-On one core, 200,000 scenes with three clouds each take about a minute and 30 MB. A scene with
-100,000 corners takes 0.3 s at the default budget, and 24 s at a budget of 100,000, since the time
-grows with the square of a large budget.
+On one core, 200,000 scenes with three clouds each take about a minute and 30 MB. But one scene can
+be slow, in two ways:
+
+- The time grows with the square of a large budget. A budget of 10,000 takes 0.3 s, and one of
+  100,000 takes over 20 s.
+- It also grows with the number of corners and crossings, times the number of edges that a meridian
+  meets. So 100,000 corners take 0.3 s in a smooth outline, but 3 minutes in one with jagged east
+  and west sides. 40,000 small clouds take 2 s, but 1,000 large ones that overlap take 30 s.
 
 ## What's proved, and what's tested
 These are proved of the keys in `full_cells` and `partial_cells`, read as Output describes, for any
 scene, budget and level (`Listing.of` in src/listing.stet). A point here is one whose coordinates are
-whole numbers of the program's unit, about 27 nanometers. It's usable if it's inside the outline, and
-outside the holes and clouds, once their rings are laid flat on the map.
+whole numbers of the program's unit, about 27 nanometers. It's usable if it's in one of the outline's
+polygons and in none of the clouds', once their rings are laid flat on the map. It's in a polygon if
+it's inside the first ring, and outside that polygon's holes.
 
 - Each key names a cell of the grid, at a level no finer than `--max-level`.
 - Every usable point is in one of the scene's cells.
@@ -83,6 +90,7 @@ outside the holes and clouds, once their rings are laid flat on the map.
 
 These are proved of the steps on the way:
 
+- Every ring of the outline and the clouds is laid flat and used, as part of its own polygon.
 - Every ring is closed once it's laid flat, even across the date line or around a pole.
 - So subtracting the clouds from the outline never crashes.
 - The formula for which side of an edge a point is on agrees with the edge's latitude there.
@@ -101,4 +109,5 @@ These are only tested:
 - The areas and the report. A script works them out separately for 5,000 scenes.
 - That the best splits are chosen. Tests compare them with every other choice, for budgets up to 12.
 - That the rest of a run doesn't crash, and that a run ends, writes nothing after a mistake, and
-  doesn't overwrite its input. Overflows and indexes that aren't proved safe are checked at run time.
+  doesn't overwrite the file that it reads. It can't tell which file feeds a pipe. Overflows and
+  indexes that aren't proved safe are checked at run time.
