@@ -1,28 +1,29 @@
 # Notes
 
 ## Open questions
-- **Which grid does the reseller use?** The spec only says square cells that divide into four. We use squares of longitude and latitude, named by quadkeys, since they reach the poles. Web Mercator tiles have keys that look the same and mean other places, so confirm this before sending a catalog.
-- **Does a cell that only touches an edge avoid it?** We say no, which is safe on either reading. So a scene that is exactly one cell is listed as one partial cell.
-- **Which file formats do the two companies use?** We read GeoJSON, and write JSON Lines.
-- **How thin may usable ground be?** We set no least width. So a cloud that was clipped to the outline can leave slivers from rounding, and an overcast scene can have 64 cells and be overstated by trillions of percent. At the other end, a hairline that's thinner than about 27 nanometers may hold none of the points that the proofs are about. One that runs almost due north can then lose cells, or keep partial ones under a cloud: the triangle (1, 0), (1.000000001, 0), (1.000000001, 45.005) loses its last 556 m. A least width, such as a pixel, would settle both, but it loosens rule 1.
 - **Does the archive have edges that are more than 180° long?** We take every edge the short way, which is how we find the scenes that cross the date line. Strict GeoJSON takes it as written. So our box from -100° to 100° is the other 160°, and one from -180.01° to 180.01° is a sliver, with no warning. If the archive is already cut at the date line, edges should be taken as written.
 - **Should a ring that crosses itself be refused?** We accept it, and ground that it encloses twice is outside it. So a cloud that's traced twice hides nothing, and can have full cells under it. We could refuse such a ring, or count that ground as inside.
-- **Does a hole hide the outline's other polygons?** We say no, as GeoJSON does, so that an island in a hole is usable. But then a cloud that's drawn as a hole in one polygon can have full cells under it in the next. `properties.clouds` hides them all.
-- **How large do scenes and budgets get?** Nothing limits them, and README.md has the sizes at which one scene takes minutes. Those would need a limit, or a new way to subtract clouds or choose splits.
 - **Should `--out` refuse to replace a GeoJSON file?** A pipe hides which file feeds it, so `cat a | footprints - --out a` replaces the archive with its cells.
 
 ## Rules that must always hold
-1. Every usable part of a scene lies within one of its cells, on either side of the date line, unless it's a hairline (see above).
-2. A cell is marked full only if it avoids all clouds and edges.
+1. Every usable part of a scene lies within one of its cells, on either side of the date line and at any `--cloud-margin`, unless it's a hairline (see below).
+2. A cell is marked full only if it avoids all clouds, their margins and all edges.
 3. A scene's cells never overlap.
 4. A scene never has more cells than its budget.
 5. The report tells how much ground a listing claims beyond the usable picture.
 6. A run that fails never leaves half a catalog, and no run overwrites its input, unless that comes through a pipe (see above).
-7. Every point in a full cell is usable, and a listed cell that avoids all clouds and edges is marked full.
-8. Every listed cell has usable ground, or a hairline (see above).
+7. Every point in a full cell is usable, and a listed cell that avoids all clouds, margins and edges is marked full.
+8. Every listed cell has usable ground, or a hairline.
 9. Each key names its own cell, which is on the grid and no finer than `--max-level`.
 
 ## Other rules
+- The grid is of longitude and latitude, with GeoJSON in and JSON Lines out.
+- A cell that only touches an edge or a margin isn't full. So a scene that is exactly one cell is listed as one partial cell.
+- A hairline, which is ground thinner than about 27 nanometers, may be listed or not.
+- A hole is cut from its own polygon only.
+- Scenes and budgets have no size limit. README.md has the sizes that are slow.
+- Ground is unusable if some point on an edge of a ring in `properties.clouds` is within `--cloud-margin` of it in both longitude and latitude. The margin reaches across the date line, and stops at the poles. The outline and its holes get none.
+- `--cloud-margin` is from 0 to 1, and is rounded as coordinates are. The default, 0, changes nothing, speed included.
 - If any scene has a mistake, every faulty scene is reported and nothing is written.
 - If the first line isn't JSON by itself, the first ten lines decide whether it's a broken line or the start of one long document. In a long document, only the first mistake in the JSON itself is reported.
 - An empty file is a mistake, but a FeatureCollection with no features gives an empty catalog.
