@@ -1,6 +1,6 @@
 // These tests run the real main on a simulated machine.
 import server/scenarios {
-  CommandResult, check_all_or_nothing, read_file, run_command, start_command,
+  CommandResult, check_all_or_nothing, read_file, run_command, start_command, write_file,
 }
 
 // This is two cells of level 3, one on each side of the date line, and a cloud hides half of one.
@@ -97,5 +97,14 @@ test "a lost report has its own exit code" with scenarios {
     process = start_command("in -o out")
     process.close_output()
     expect process.wait_for_exit(1m) == 3
+  })
+}
+
+test "an archive that comes through a pipe isn't replaced" with scenarios {
+  with_tool(() => {
+    write_file("archive.jsonl", "{square}\n")
+    result = run_command("- --out archive.jsonl", input: "{square}\n")
+    expect result.exit_code == 2 and result.stdout == "" and result.stderr.contains("--out")
+    expect read_file("archive.jsonl") == "{square}\n"
   })
 }
