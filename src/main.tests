@@ -15,11 +15,16 @@ const overcast = `{"type":"Feature","id":"overcast","geometry":{"type":"MultiPol
 const square = `{"type":"Feature","id":"square","geometry":{"type":"Polygon","coordinates":`
   + `[[[-1,-1],[46,-1],[46,46],[-1,46],[-1,-1]]]}}`
 
+const old_catalog = `{"id":"a","cell_budget":1,"full_cells":[],"partial_cells":["01210332"],`
+  + `"usable_km2":10189.646785,"listed_km2":20161.497841,"false_km2":9971.851056,`
+  + `"overstatement_percent":97.86,"properties":{}}`
+  + "\n"
+
 fn with_tool(commands: fn()) {
   scenarios.run(
     main,
     autostart: false,
-    files: [("in", "{pacific}\n{overcast}\n"), ("out", "old")],
+    files: [("in", "{pacific}\n{overcast}\n"), ("out", old_catalog)],
     commands,
   )
 }
@@ -68,7 +73,7 @@ test "every mistake is reported, and nothing is written" with scenarios {
     """
   with_tool(() => {
     expect run_command("- -o out", input: input) == CommandResult { exit_code: 1, stderr }
-    expect read_file("out") == "old"
+    expect read_file("out") == old_catalog
   })
 }
 
@@ -77,7 +82,7 @@ test "a wrong command line changes no file" with scenarios {
     each("in", "in -o ./in", "missing -o out", "in -o out -b 0", "in -o out --max-level 25")
   with_tool(() => {
     expect run_command(arguments).exit_code == 2
-    expect read_file("in") == "{pacific}\n{overcast}\n" and read_file("out") == "old"
+    expect read_file("in") == "{pacific}\n{overcast}\n" and read_file("out") == old_catalog
   })
 }
 
@@ -107,4 +112,46 @@ test "an archive that comes through a pipe isn't replaced" with scenarios {
     expect result.exit_code == 2 and result.stdout == "" and result.stderr.contains("--out")
     expect read_file("archive.jsonl") == "{square}\n"
   })
+}
+
+const replaceable: List<Text> = [
+  "",
+  old_catalog,
+  `{"full_cells":null}`,
+  `{"full_cells":[],"properties":{"geometry":1}}` + "\r\nanything",
+]
+
+const precious: List<Text> = [
+  square,
+  "\n{square}\n",
+  square.replace(",", ",\n"),
+  square.replace(`"id"`, `"full_cells":[],"id"`),
+  `{"type":"FeatureCollection","features":[` + square + "]}",
+  `{"type":"FeatureCollection","full_cells":[],"features":[` + square + "]}",
+  `{"full_cells":[],"geometry":null}`,
+  `{"properties":{"full_cells":[]}}`,
+  `{"full_cells":[]`,
+  `["full_cells"]`,
+  "\n{old_catalog}",
+  "\n",
+]
+
+test "however the input is given, only an empty file or an earlier output is replaced"
+    with scenarios {
+  (before, source) = (each(replaceable + precious), each("in", "-"))
+  with_tool(() => {
+    write_file("out", before)
+    result = run_command("{source} --out out", input: square)
+    if replaceable.has(before) {
+      expect result.exit_code == 0 and read_file("out") != before
+    } else {
+      expect result.exit_code == 2 and result.stdout == "" and result.stderr.contains("--out")
+      expect read_file("out") == before
+    }
+  })
+}
+
+test "a run can replace its own output, whatever properties it passed on" with scenarios {
+  input = pacific.replace(`"gsd":0.70`, `"type":"FeatureCollection","geometry":` + "[1,\n2]")
+  with_tool(() => for _ in 0..2 { expect run_command("- -o new", input: input).exit_code == 0 })
 }

@@ -18,9 +18,10 @@ refused() {
   code=0
   "$PROGRAM" "$@" 2> errors || code=$?
   test "$code" -eq 2
-  grep -q 'is the catalog' errors
+  grep -q -e "$reason" errors
 }
 
+reason='--out is the catalog'
 cp archive original
 ln -s archive link
 refused archive --out link
@@ -28,3 +29,17 @@ refused - --out archive < archive
 refused - --out archive <> archive
 { read -r _heading; refused - --out archive; } < archive
 cmp archive original
+
+# A pipe hides where the input came from.
+reason="--out isn't empty"
+cat archive | refused - --out archive
+cat archive | refused - --out link
+cmp archive original
+
+# Nor is an archive replaced that's only saved during the run. The blank lines are more than a pipe
+# holds, so the program has begun to read by then.
+{ yes '' | head -n 200000; tee late < archive; } | refused - --out late
+cmp late original
+
+# Only an ordinary file has anything to lose.
+"$PROGRAM" archive --out /dev/null | cmp - report
