@@ -3,7 +3,6 @@
 ## Open questions
 - **Does the archive have edges that are more than 180° long?** We take every edge the short way, which is how we find the scenes that cross the date line. Strict GeoJSON takes it as written. So our box from -100° to 100° is the other 160°, and one from -180.01° to 180.01° is a sliver, with no warning. If the archive is already cut at the date line, edges should be taken as written.
 - **Should a ring that crosses itself be refused?** We accept it, and ground that it encloses twice is outside it. So a cloud that's traced twice hides nothing, and can have full cells under it. We could refuse such a ring, or count that ground as inside.
-- **Should `--out` refuse to replace a GeoJSON file?** A pipe hides which file feeds it, so `cat a | footprints - --out a` replaces the archive with its cells.
 
 ## Rules that must always hold
 1. Every usable part of a scene lies within one of its cells, on either side of the date line and at any `--cloud-margin`, unless it's a hairline (see below).
@@ -11,7 +10,7 @@
 3. A scene's cells never overlap.
 4. A scene never has more cells than its budget.
 5. The report tells how much ground a listing claims beyond the usable picture.
-6. A run that fails never leaves half a catalog, and no run overwrites its input, unless that comes through a pipe (see above).
+6. A run that fails never leaves half a catalog, and no run overwrites its input or replaces an archive, however it was given.
 7. Every point in a full cell is usable, and a listed cell that avoids all clouds, margins and edges is marked full.
 8. Every listed cell has usable ground, or a hairline.
 9. Each key names its own cell, which is on the grid and no finer than `--max-level`.
@@ -25,6 +24,7 @@
 - Ground is unusable if some point on an edge of a ring in `properties.clouds` is within `--cloud-margin` of it in both longitude and latitude. The margin reaches across the date line, and stops at the poles. The outline and its holes get none.
 - `--cloud-margin` is from 0 to 1, and is rounded as coordinates are. The default, 0, changes nothing, speed included.
 - If any scene has a mistake, every faulty scene is reported and nothing is written.
+- `--out` is checked before the catalog is read, and again just before it's replaced. It's also refused if it can't be read, or if its first line is a FeatureCollection, even one that has `full_cells`.
 - If the first line isn't JSON by itself, the first ten lines decide whether it's a broken line or the start of one long document. In a long document, only the first mistake in the JSON itself is reported.
 - An empty file is a mistake, but a FeatureCollection with no features gives an empty catalog.
 - A mistake inside a FeatureCollection is given by its path, with the line that the collection starts on. A repeated name, or text that isn't UTF-8, gets only that line.

@@ -23,8 +23,11 @@ percentage of the usable area.
 | `-b`, `--budget N` | The most cells for a scene that has no budget of its own. The default is 64. |
 | `--max-level N` | The level of the smallest cells, from 0 to 24. The default is 24, or 2.4 m. |
 
-It exits with 1 for mistakes in the catalog, 2 for a wrong option or a file that can't be read or
-written, and 3 if the catalog was written but the report couldn't be printed.
+So that it can't destroy an archive, `--out` replaces an ordinary file only if that's empty, or its
+first line is a JSON object that has `full_cells` and no `geometry`.
+
+It exits with 1 for mistakes in the catalog, 2 for a wrong option or a file that can't be read,
+written or replaced, and 3 if the catalog was written but the report couldn't be printed.
 
 ## Input
 The catalog is a GeoJSON FeatureCollection, or has a Feature on each line. `-` reads standard input.
@@ -96,7 +99,8 @@ These are proved of the steps on the way:
 - The formula for which side of an edge a point is on agrees with the edge's latitude there.
 
 The proofs take Stet's library on trust. The compiler also checks that the only way a file is changed
-is by the library's all-or-nothing save.
+is by the library's all-or-nothing save, and it's proved that no save begins until `--out` has been
+checked.
 
 These are only tested:
 
@@ -109,5 +113,5 @@ These are only tested:
 - The areas and the report. A script works them out separately for 5,000 scenes.
 - That the best splits are chosen. Tests compare them with every other choice, for budgets up to 12.
 - That the rest of a run doesn't crash, and that a run ends, writes nothing after a mistake, and
-  doesn't overwrite the file that it reads. It can't tell which file feeds a pipe. Overflows and
-  indexes that aren't proved safe are checked at run time.
+  tells an archive from a file that it may replace. Overflows and indexes that aren't proved safe
+  are checked at run time.

@@ -5,11 +5,15 @@ import system
 import ./catalog
 import ./grid { Level }
 import ./listing { Listing }
+import ./output
 import ./plan { Budget }
 import ./report { Report }
 
 // The only way that a file changes is by a save, which is all or nothing.
 claim never uses files except [files.read, io.save_with]
+
+// No file is saved until it has been found fit to replace.
+claim before io.save_with(path, _, _) { output.check_replaceable(path) returned _ }
 
 // Every scene is listed with the budget and the level that were read from the command line.
 claim before Listing.of(_, budget, max_level) {
@@ -49,9 +53,14 @@ fn open_catalog(options: Options) -> io.Reader {
 
 // Saves every scene's listing, or leaves the output as it was.
 fn convert(options: Options) -> Report {
+  var unread: io.Reader? = open_catalog(options)
+  out = options.out.path()
+  output.check_replaceable(out)
+
   var report = Report(), mistake_count = 0
-  io.save_with(options.out.path(), add => {
-    catalog.each_entry(open_catalog(options), entry => match entry {
+  io.save_with(out, add => {
+    input = unread.take() else panic("a save fills its file just once")
+    catalog.each_entry(input, entry => match entry {
       :mistake(message) => {
         Log.line("footprints: {system.unquoted_line(message)}")
         mistake_count += 1
@@ -66,6 +75,9 @@ fn convert(options: Options) -> Report {
     })
 
     if mistake_count > 0 { fail Refusal.mistakes(mistake_count) }
+
+    // An archive may have been saved there since, as by a `tee` that feeds this run.
+    output.check_replaceable(out)
   })
 
   report
@@ -79,6 +91,10 @@ fn main() -> u8 {
         io.report(1, "footprints: nothing was written; mistakes in the catalog: {count}")
       Refusal(:output_is_input) =>
         io.report(2, "footprints: --out is the catalog that's being read")
+      output.Refusal(:not_cells) =>
+        io.report(2, "footprints: --out isn't empty or a catalog of cells, so it wasn't replaced")
+      output.Refusal(:unreadable(error)) =>
+        io.report(2, "footprints: can't tell whether --out may be replaced: {error}")
       io.Error(error) => io.report(2, "footprints: {error}")
     }
   }
