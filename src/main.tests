@@ -155,3 +155,17 @@ test "a run can replace its own output, whatever properties it passed on" with s
   input = pacific.replace(`"gsd":0.70`, `"type":"FeatureCollection","geometry":` + "[1,\n2]")
   with_tool(() => for _ in 0..2 { expect run_command("- -o new", input: input).exit_code == 0 })
 }
+
+test "a box that's wider than the world is a mistake" with scenarios {
+  mosaic = `{"type":"Feature","id":"mosaic","geometry":{"type":"Polygon","coordinates":`
+    + `[[[-180.01,-10],[180.01,-10],[180.01,10],[-180.01,10],[-180.01,-10]]]},"properties":{}}`
+  stderr = """
+    footprints: line 1: geometry.coordinates[0][1][0]: must be within 360 degrees of the longitude before it
+    footprints: nothing was written; mistakes in the catalog: 1
+
+    """
+  with_tool(() => {
+    expect run_command("- --out new", input: mosaic) == CommandResult { exit_code: 1, stderr }
+    expect read_file("new") is none
+  })
+}
