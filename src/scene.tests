@@ -51,3 +51,27 @@ test "a mistake is reported with its place" {
   expect problem(": 7", ": 0") == "properties.cell_budget: must be a whole number, 1 or more"
   expect problem(`"properties":`, `"properties": [], "x":`) == "properties: must be an object"
 }
+
+// These are in billionths of a degree.
+type West = Int where -360_000_000_000 <= it <= 0
+type East = Int where 0 <= it <= 360_000_000_000
+
+test "a ring is refused just if one of its edges is over 360 degrees long" (
+  west: West,
+  other: East,
+) {
+  turn = 360_000_000_000
+  east = East.of(each(other, west + turn, west + turn + 1)) else return
+
+  // The longest edge may be anywhere in the ring, and go either way.
+  (longitudes, first, stride) = ([west, east, 0], each(0..3), each(1, 2))
+  corners = List.filled_by(4, at => "[{longitudes[(first + at * stride) % 3]}e-9, 0]").join(",")
+  for (good, bad) in [
+    ("[0, 0, 12], [2.5, 0], [0, 2e0], [0, 0]", "{corners}"),
+    ("[0, 0]]", "[0, 0]], [{corners}]"),
+    ("[1, 1], [3, 1], [1, 3], [1, 1]", "{corners}"),
+  ] {
+    message = problem(good, bad)
+    expect if east - west > turn { message.contains("within 360") } else { message == "none" }
+  }
+}
