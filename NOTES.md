@@ -1,7 +1,6 @@
 # Notes
 
 ## Open questions
-- **Does the archive have edges that are more than 180° long?** We take every edge the short way, which is how we find the scenes that cross the date line. Strict GeoJSON takes it as written. So our box from -100° to 100° is the other 160°, and one from -180.01° to 180.01° is a sliver, with no warning. If the archive is already cut at the date line, edges should be taken as written.
 - **Should a ring that crosses itself be refused?** We accept it, and ground that it encloses twice is outside it. So a cloud that's traced twice hides nothing, and can have full cells under it. We could refuse such a ring, or count that ground as inside.
 
 ## Rules that must always hold
@@ -31,6 +30,7 @@
 - One JSON document has to be under 1 GiB, which is the parser's limit. A file of lines has none.
 - A ring needs at least four positions, and has to end where it starts. It may wind either way.
 - Longitudes may run from -360 to 360. Coordinates with up to nine decimal places are exact, and others are rounded to about 27 nanometers.
+- Whether an edge's longitudes are more than 360° apart is judged after that rounding, so one from -180 to 180.00000000000006 is accepted.
 - An edge from 180° to -180° has no width, unless the edges before and after it both run along the date line, one north and one south, as in a box as wide as the world. Even then it has none if another edge of the ring crosses the date line, other than along a pole. The same goes for any two longitudes that are 360° apart, such as 0° and 360°.
 - An edge of exactly half a turn goes east if its longitude rises by 180°, and otherwise west.
 - The pole that's nearer to a ring is the one on the side of its mean latitude, with each edge weighted by its width. If that's 0, it's the south pole.

@@ -41,7 +41,10 @@ Lines are read one at a time, so use them for a large archive. Each Feature has:
 - `properties.cell_budget`, optionally, which takes the place of `--budget`.
 
 Edges are straight in longitude and latitude, and go the short way around. So one from 179° to
--179° crosses the date line. A ring that goes around the globe encloses the nearer pole.
+-179° crosses the date line, and a shape that's wider than 180° needs more corners. An edge whose
+longitudes, as written, are more than 360° apart is a mistake.
+
+A ring that goes around the globe encloses the nearer pole.
 
 ## Output
 The new catalog has a line of JSON for each scene, in the input's order, with its other properties
