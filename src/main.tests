@@ -1,4 +1,5 @@
 // These tests run the real main on a simulated machine.
+import json
 import server/scenarios {
   CommandResult, check_all_or_nothing, read_file, run_command, start_command, write_file,
 }
@@ -168,4 +169,73 @@ test "a box that's wider than the world is a mistake" with scenarios {
     expect run_command("- --out new", input: mosaic) == CommandResult { exit_code: 1, stderr }
     expect read_file("new") is none
   })
+}
+
+// Each ring is the text of its positions.
+fn feature(id: Str, outline: [Str], clouds: [Str]) -> Text {
+  `{"type":"Feature","id":"`
+    + id
+    + `","geometry":{"type":"Polygon","coordinates":[`
+    + outline.map(ring => "[{ring}]").join(",")
+    + `]},"properties":{"clouds":{"type":"MultiPolygon","coordinates":[`
+    + clouds.map(ring => "[[{ring}]]").join(",")
+    + "]}}}"
+}
+
+// Expects the report, and a new catalog that agrees with it.
+fn expect_report(options: Str, scenes: [Text], report: Str) {
+  with_tool(() => {
+    write_file("in", scenes.join("\n"))
+    expect run_command("in --out out {options}") == CommandResult { stdout: report }
+
+    written = read_file("out") else panic("it was written")
+    expect written.lines().size == scenes.size
+    for at, line in written.lines() {
+      scene = json.parse(line)
+      counts = ["full_cells", "partial_cells"].map(name => "{scene.at(name).items().count()}")
+      areas = ["usable_km2", "false_km2"].map(name => scene.at(name).float().to_fixed(3))
+      expect report.lines()[at + 1].words().list()[..4].join(" ") == (counts + areas).join(" ")
+    }
+  })
+}
+
+const pampas = "[-59,-35],[-58,-35],[-58,-34],[-59,-34],[-59,-35]"
+const middle = "[-58.7,-34.7],[-58.3,-34.7],[-58.3,-34.3],[-58.7,-34.3],[-58.7,-34.7]"
+
+test "ground that a ring goes around twice is inside it" with scenarios {
+  twice = middle + ",[-58.3,-34.7],[-58.3,-34.3],[-58.7,-34.3],[-58.7,-34.7]"
+  looped = "[-58.9,-34.9],[-58.3,-34.9],[-58.3,-34.3],[-58.7,-34.3],[-58.7,-34.7],[-58.1,-34.7],"
+    + "[-58.1,-34.1],[-58.9,-34.1],[-58.9,-34.9]"
+  scenes = [
+    feature("cloud", [pampas], [twice]),
+    feature("outline", [twice], []),
+    feature("hole", [pampas, twice], []),
+    feature("loop", [pampas], [looped]),
+    feature("eight", ["[-59,-35],[-58,-34],[-58,-35],[-59,-34],[-59,-35]"], []),
+  ]
+  report = """
+        full  partial     usable km2      false km2  overstated  scene
+           7       45       8559.286       4035.112      47.14%  cloud
+           1       12       1630.361        337.543      20.70%  outline
+           7       45       8559.286       4035.112      47.14%  hole
+           1       48       4074.362       4031.749      98.95%  loop
+           1       48       5094.856       3485.137      68.41%  eight
+          17      198      27918.150      15924.654      57.04%  total of 5 scenes
+
+    """
+  expect_report("--budget 500 --max-level 12", scenes, report)
+}
+
+test "a ring may be traced twice around a pole, or across the date line" with scenarios {
+  cap = "[0,-80],[120,-80],[-120,-80],".repeat(2) + "[0,-80]"
+  fiji = "[179.5,-17],[-179.5,-17],[-179.5,-16],[179.5,-16],".repeat(2) + "[179.5,-17]"
+  scenes = [feature("cap", [cap], []), feature("fiji", [fiji], [])]
+  report = """
+        full  partial     usable km2      false km2  overstated  scene
+           0       32    3874521.476    1025862.502      26.48%  cap
+           0        4      11855.022      81728.039     689.40%  fiji
+           0       36    3886376.498    1107590.541      28.50%  total of 2 scenes
+
+    """
+  expect_report("--budget 1000 --max-level 8", scenes, report)
 }
