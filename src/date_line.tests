@@ -145,9 +145,9 @@ fn Arc.is_north_of(self, x: F64, y: F64) -> Bool {
 
 // This model never cuts the globe. It walks south from the north pole, and counts what it crosses.
 fn encloses(arcs: [Arc], x: F64, y: F64) -> Bool {
-  has_north_pole = arcs.sum(arc => arc.step) % 720 != 0
-    and arcs.sum(arc => arc.step.abs() * (arc.from_y + arc.to_y)) > 0
-  has_north_pole == (arcs.count(arc => arc.is_north_of(x, y)) % 2 == 0)
+  is_northern = arcs.sum(arc => arc.step.abs() * (arc.from_y + arc.to_y)) > 0
+  turns_at_pole = if is_northern { arcs.sum(arc => arc.step) / 360 } else { 0 }
+  turns_at_pole != arcs.filter(arc => arc.is_north_of(x, y)).sum(arc => arc.step.sign())
 }
 
 fn expect_as_on_globe(ring: [(Int, Int)]) {
@@ -157,6 +157,22 @@ fn expect_as_on_globe(ring: [(Int, Int)]) {
 
 test "any ring holds the same ground on the map as on the globe" (corners: [Corner; 7]) {
   expect_as_on_globe(corners.map(corner => corner.degrees()))
+}
+
+test "a ring holds the same ground, however many times it's traced" (corners: [Corner; 5]) {
+  ring = corners.map(corner => corner.degrees())
+  arcs = arcs_of(ring)
+  expect_ground(each(ring + ring, ring + ring + ring), (x, y) => encloses(arcs, x, y))
+}
+
+test "a band that's traced twice is the same band" {
+  band: List<(Int, Int)> = [(-180, 5), (180, 5), (180, 30), (-180, 30), (-180, 5)]
+  expect_ground(band + band, (_, y) => 5 < y < 30)
+}
+
+test "a ring that goes back the way it came holds nothing" {
+  ring: List<(Int, Int)> = [(0, 10), (120, 10), (each(60, -120), 70), (0, 10)]
+  expect_ground(ring + ring.reversed(), (_, _) => false)
 }
 
 test "a ring may go around the globe once or twice, either way" (

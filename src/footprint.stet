@@ -139,6 +139,12 @@ pub spec fn is_in_ring(edges: [Edge], ring: Ring, point: Point) -> Bool {
   count_under(edges, ring, point) % 2 == 1
 }
 
+// Tracing a ring a second time doesn't change which ground is usable.
+pub proof fn retracing_changes_nothing(edges: [Edge], ring: Ring, point: Point) {
+  spec retraced = edges + edges.filter(edge => edge.ring == ring)
+  claim is_usable(retraced, point) == is_usable(edges, point)
+}
+
 pub spec fn count_under(edges: [Edge], ring: Ring, point: Point) -> Int {
   edges.count(edge => edge.ring == ring and edge.segment.passes_under(point))
 }

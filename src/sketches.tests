@@ -81,15 +81,15 @@ fn Shape.has(self, spot: Spot) -> Bool {
   surrounds(@outer, spot) and not @holes.any(hole => surrounds(hole, spot))
 }
 
-// Counts the edges to the east of the spot.
+// Of the edges to the east of the spot, those that go south cancel those that go north.
 fn surrounds(pegs: [(Peg, Peg)], spot: Spot) -> Bool {
   (x, y) = (F64(spot.x) / 1000, F64(spot.y) / 1000)
-  var is_inside = false
+  var turns = 0
   for at, (x0, y0) in pegs {
     (x1, y1) = pegs[(at + 1) % pegs.size]
     if (F64(y0) > y) == (F64(y1) > y) { continue }
-    if x < F64(x0) + (y - F64(y0)) * F64(x1 - x0) / F64(y1 - y0) { is_inside = not is_inside }
+    if x < F64(x0) + (y - F64(y0)) * F64(x1 - x0) / F64(y1 - y0) { turns += (y1 - y0).sign() }
   }
 
-  is_inside
+  turns != 0
 }
