@@ -1,7 +1,7 @@
 # Notes
 
 ## Open questions
-- **Should a ring that crosses itself be refused?** We accept it, and ground that it encloses twice is outside it. So a cloud that's traced twice hides nothing, and can have full cells under it. We could refuse such a ring, or count that ground as inside.
+There are none.
 
 ## Rules that must always hold
 1. Every usable part of a scene lies within one of its cells, on either side of the date line and at any `--cloud-margin`, unless it's a hairline (see below).
@@ -13,6 +13,7 @@
 7. Every point in a full cell is usable, and a listed cell that avoids all clouds, margins and edges is marked full.
 8. Every listed cell has usable ground, or a hairline.
 9. Each key names its own cell, which is on the grid and no finer than `--max-level`.
+10. Tracing a ring a second time in the same direction never changes which ground is usable.
 
 ## Other rules
 - The grid is of longitude and latitude, with GeoJSON in and JSON Lines out.

@@ -44,7 +44,9 @@ Edges are straight in longitude and latitude, and go the short way around. So on
 -179° crosses the date line, and a shape that's wider than 180° needs more corners. An edge whose
 longitudes, as written, are more than 360° apart is a mistake.
 
-A ring that goes around the globe encloses the nearer pole.
+Ground is inside a ring if the ring winds around it a net number of times other than zero. So a ring
+may be traced twice, but opposite windings cancel. A ring that goes around the globe any net number
+of times other than zero encloses the nearer pole.
 
 ## Output
 The new catalog has a line of JSON for each scene, in the input's order, with its other properties
@@ -99,6 +101,7 @@ These are proved of the steps on the way:
 - Every ring of the outline and the clouds is laid flat and used, as part of its own polygon.
 - Every ring is closed once it's laid flat, even across the date line or around a pole.
 - So subtracting the clouds from the outline never crashes.
+- Repeating all of a flattened ring's edges doesn't change which points are usable.
 - The formula for which side of an edge a point is on agrees with the edge's latitude there.
 
 The proofs take Stet's library on trust. The compiler also checks that the only way a file is changed
@@ -109,8 +112,8 @@ These are only tested:
 
 - Reading the catalog and the command line.
 - That a ring holds the right ground once it's laid flat. Tests compare generated rings with a model
-  of the globe, including rings that go around a pole, have corners at both 180° and -180°, or are
-  as wide as the world.
+  of the globe, including rings that go around a pole, have corners at both 180° and -180°, are as
+  wide as the world, or are traced several times.
 - That each scene's line reaches the file as the right JSON. The proofs end where the id and the two
   lists of keys are given to the JSON writer.
 - The areas and the report. A script works them out separately for 5,000 scenes.

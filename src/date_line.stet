@@ -1,27 +1,27 @@
 // Lays a ring of corners on the globe flat on the map, which is cut at the date line.
 //
-// A point is inside a ring if an odd number of its segments pass south of the point. That needs no
-// edge along the cut. So a ring is split just by drawing each edge that reaches the date line at
-// both ends of the map, and a cell beside the line can still be full.
+// A point is outside a ring if as many of its segments pass south of the point going east as going
+// west. That needs no edge along the cut. So a ring is split just by drawing each edge that reaches
+// the date line at both ends of the map, and a cell beside the line can still be full.
 import ./grid { Coordinate, Point, full_turn, half_turn, quarter_turn }
 import ./segment { Segment }
 
 part proofs/date_line
 
-// A meridian leaves the ring as often as it enters, and the segments' ends meet in pairs everywhere
-// but at the cut.
+// The ring crosses each meridian as often going east as west, and wherever a segment finishes
+// another starts, except at the cut.
 pub spec fn is_closed(segments: [Segment]) -> Bool {
-  (every x in -half_turn..half_turn { crossings(segments, x) % 2 == 0 }) and every point: Point {
-    if -half_turn < point.x < half_turn { ends_under(segments, point) % 2 == 0 }
+  (every x in -half_turn..half_turn { crossings(segments, x) == 0 }) and every point: Point {
+    if -half_turn < point.x < half_turn { ends_under(segments, point) == 0 }
   }
 }
 
 pub spec fn crossings(segments: [Segment], x: Coordinate) -> Int {
-  segments.count(segment => segment.spans(x))
+  segments.sum(segment => segment.crossing(x))
 }
 
 pub spec fn ends_under(segments: [Segment], point: Point) -> Int {
-  segments.count(segment => segment.ends_under(point))
+  segments.sum(segment => segment.ends_under(point))
 }
 
 // The first corner may be repeated at the end, as in GeoJSON.
@@ -52,11 +52,12 @@ pub fn flatten(ring: [Point]) -> List<Segment> {
 
   proof round_trip(segments, first, travel)
 
-  // A ring that goes around the globe encloses the nearer pole, which is a line on the map.
-  if (travel / full_turn) % 2 != 0 {
-    y = if latitude_sum > 0 { quarter_turn } else { -quarter_turn }
-    segments.push(Segment.between(Point { x: -half_turn, y }, Point { x: half_turn, y }))
-  }
+  // A ring that goes around the globe encloses the nearer pole, which is a line on the map. It goes
+  // back along that once for each turn.
+  y = if latitude_sum > 0 { quarter_turn } else { -quarter_turn }
+  x = if travel > 0 { half_turn } else { -half_turn }
+  pole = Segment.between(Point { x, y }, Point { x: -x, y })
+  segments.grow_by(Int(travel / full_turn).abs(), pole)
 
   segments
 }
@@ -106,7 +107,7 @@ fn on_map(from: Point, to: Point, step: Int) -> List<Segment> {
 
   // The copies cross a meridian of the map just where the edge crosses it on the globe.
   prove every x in -half_turn..half_turn {
-    crossings(copies, x) == (laps(short_way(from.x) + step, x) - laps(short_way(from.x), x)).abs()
+    crossings(copies, x) == laps(short_way(from.x) + step, x) - laps(short_way(from.x), x)
   }
 
   proof laps_repeat(from.x, short_way(from.x), step)

@@ -136,15 +136,25 @@ pub spec fn is_in_layer(edges: [Edge], layer: Layer, point: Point) -> Bool {
 }
 
 pub spec fn is_in_ring(edges: [Edge], ring: Ring, point: Point) -> Bool {
-  count_under(edges, ring, point) % 2 == 1
+  winding(edges, ring, point) != 0
 }
 
 // Tracing a ring a second time doesn't change which ground is usable.
 pub proof fn retracing_changes_nothing(edges: [Edge], ring: Ring, point: Point) {
   spec retraced = edges + edges.filter(edge => edge.ring == ring)
   claim is_usable(retraced, point) == is_usable(edges, point)
+
+  prove every other: Ring {
+    winding(retraced, other, point)
+      == winding(edges, other, point) + if other == ring { winding(edges, other, point) } else { 0 }
+  }
+
+  prove every other: Ring {
+    is_in_ring(retraced, other, point) == is_in_ring(edges, other, point)
+  }
 }
 
-pub spec fn count_under(edges: [Edge], ring: Ring, point: Point) -> Int {
-  edges.count(edge => edge.ring == ring and edge.segment.passes_under(point))
+// The net number of times that the ring goes counterclockwise around the point.
+pub spec fn winding(edges: [Edge], ring: Ring, point: Point) -> Int {
+  edges.sum(edge => if edge.ring == ring { edge.segment.winding(point) } else { 0 })
 }

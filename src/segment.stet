@@ -3,10 +3,16 @@ import ./grid { Cell, Coordinate, Point }
 
 part proofs/segment
 
-pub data Segment { west: Point, east: Point } where west.x <= east.x
+// It's drawn from its west end to its east end, unless it's reversed.
+pub data Segment { west: Point, east: Point, is_reversed: Bool } where west.x <= east.x
 
-pub fn Segment.between(a: Point, b: Point) -> Segment {
-  if a.x <= b.x { Segment { west: a, east: b } } else { Segment { west: b, east: a } }
+pub fn Segment.between(from: Point, to: Point) -> Segment {
+  if from.x > to.x { return Segment { west: to, east: from, is_reversed: true } }
+  Segment { west: from, east: to, is_reversed: false }
+}
+
+pub fn Segment.direction(self) -> Int {
+  if @is_reversed { -1 } else { 1 }
 }
 
 pub fn Segment.run(self) -> Int { @east.x - @west.x }
@@ -27,6 +33,16 @@ pub spec fn Segment.passes_under(self, point: Point) -> Bool {
   @spans(point.x) and @side_of(point.x, point.y) >= 0
 }
 
+// What the segment adds to the number of times that its ring winds around the point.
+pub spec fn Segment.winding(self, point: Point) -> Int {
+  if @passes_under(point) { @direction() } else { 0 }
+}
+
+// This is 1 if it crosses the meridian going east, and -1 going west.
+pub spec fn Segment.crossing(self, x: Coordinate) -> Int {
+  if @spans(x) { @direction() } else { 0 }
+}
+
 // The first point is due south of the segment, and the second is on it or due north of it.
 pub spec fn Segment.passes_between(self, below: Point, above: Point) -> Bool {
   @spans(below.x) and not @passes_under(below) and @passes_under(above)
@@ -41,9 +57,11 @@ pub proof fn side_is_right(line: Segment, point: Point) {
         <= point.y * (line.east.x - line.west.x))
 }
 
-// Just one of the segment's ends is at the point, or due south of it.
-pub spec fn Segment.ends_under(self, point: Point) -> Bool {
-  (@west.x == point.x and @west.y <= point.y) != (@east.x == point.x and @east.y <= point.y)
+// Counts the ends that are at the point or due south of it: 1 for its start, and -1 for its finish.
+pub spec fn Segment.ends_under(self, point: Point) -> Int {
+  west = Int(@west.x == point.x and @west.y <= point.y)
+  east = Int(@east.x == point.x and @east.y <= point.y)
+  if @is_reversed { east - west } else { west - east }
 }
 
 pub spec data Fraction { top: Int, bottom: Int }

@@ -2,12 +2,11 @@
 //
 // It goes from west to east in strips. Inside a strip no edge begins, ends or crosses another, so
 // the edges are stacked like shelves, and the gap between two is either all usable or not at all.
-import ./footprint {
-  Edge, Layer, Ring, are_closed, count_under, is_in_layer, is_in_ring, is_usable,
-}
+import ./footprint { Edge, Layer, Ring, are_closed, is_in_layer, is_in_ring, is_usable, winding }
 import ./grid { Coordinate, Point, half_turn }
 import ./segment { Segment }
 import ./trapezoid { Trapezoid, any_holds }
+import ./windings { Windings }
 
 part proofs/sweep
 
@@ -131,8 +130,8 @@ fn Ground.add_strip(edit self, stack: [Edge], west: Coordinate, east: Coordinate
       == (any_holds(old @trapezoids, point) or (west <= point.x < east and is_usable(stack, point)))
   }
 
-  proof gap_is_uniform(stack, west, east, 0, [])
-  var inside = List<Ring>()
+  var inside = Windings()
+  proof gap_is_uniform(stack, west, east, 0, inside)
   for at, floor in stack {
     invariant are_entered(inside, stack[..at])
     invariant every point: Point {
@@ -141,24 +140,14 @@ fn Ground.add_strip(edit self, stack: [Edge], west: Coordinate, east: Coordinate
           or (west <= point.x < east and is_usable(stack, point) and is_below(stack, at, point)))
     }
 
-    ring = floor.ring
-    if inside.has(ring) { inside.retain(other => other != ring) } else { inside.push(ring) }
+    inside.cross(floor)
     proof gap_is_uniform(stack, west, east, at + 1, inside)
-    if is_covered(inside, :outline) and not is_covered(inside, :cloud) {
+    if inside.is_in(:outline) and not inside.is_in(:cloud) {
       prove floor.segment.passes_under(grid.far_north(west))
       ceiling = stack.get(at + 1) else panic("a ring is closed, so it has an edge further north")
       @add(Trapezoid { west, east, floor: floor.segment, ceiling: ceiling.segment })
     }
   }
-}
-
-// Returns true if a place that's inside just these rings is in one of the layer's polygons.
-fn is_covered(inside: [Ring], layer: Layer) -> Bool {
-  claim result == covers(inside, layer)
-
-  inside.any(ring => {
-    ring.layer == layer and ring.is_outer() and not inside.any(hole => hole.is_hole_in(ring))
-  })
 }
 
 fn Ground.add(edit self, gap: Trapezoid) {

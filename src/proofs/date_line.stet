@@ -10,9 +10,8 @@ spec fn is_under(corner: Point, point: Point) -> Bool {
 // This goes up by one each time that a longitude goes east past the meridian x.
 spec fn laps(longitude: Int, x: Int) -> Int { (longitude - x - 1).floor_div(full_turn) }
 
-// Going there and back may add two crossings, but never one.
 spec fn crosses_each_lap(segments: [Segment], start: Int, travel: Int, x: Coordinate) -> Bool {
-  (crossings(segments, x) + laps(start + travel, x) - laps(start, x)).floor_mod(2) == 0
+  crossings(segments, x) == laps(start + travel, x) - laps(start, x)
 }
 
 // After the last corner comes the first again. For a ring with no corners, any point will do.
@@ -26,7 +25,7 @@ spec fn is_path(segments: [Segment], from: Point, to: Point, travel: Int) -> Boo
     and (every x in -half_turn..half_turn { crosses_each_lap(segments, from.x, travel, x) })
     and every point: Point {
       if -half_turn < point.x < half_turn {
-        (ends_under(segments, point) % 2 == 0) == (is_under(from, point) == is_under(to, point))
+        ends_under(segments, point) == Int(is_under(from, point)) - Int(is_under(to, point))
       }
     }
 }
@@ -57,7 +56,5 @@ proof fn paths_join(
 // A path back to its start has no loose ends, and crosses each meridian once for each turn.
 proof fn round_trip(segments: [Segment], corner: Point, travel: Int) {
   require is_path(segments, corner, corner, travel)
-  claim every x in -half_turn..half_turn {
-    (crossings(segments, x) % 2 == 0) == ((travel / full_turn) % 2 == 0)
-  }
+  claim every x in -half_turn..half_turn { crossings(segments, x) == travel / full_turn }
 }

@@ -18,7 +18,7 @@ pub proof fn far_north_is_outside(edges: [Edge], x: Coordinate) {
 
   prove every ring: Ring { not is_in_ring(edges, ring, point) } by {
     prove crossings(segments_of(edges, ring), x)
-      == edges.count(edge => edge.ring == ring and edge.segment.spans(x))
+      == edges.sum(edge => if edge.ring == ring { edge.segment.crossing(x) } else { 0 })
   }
 }
 
@@ -42,7 +42,7 @@ proof fn walk_from_corner(edges: [Edge], ring: Ring, cell: Cell, point: Point) {
   decreases point.x - cell.west
 
   spec corner = Point { x: cell.west, y: cell.south }
-  claim is_in_ring(edges, ring, point) == is_in_ring(edges, ring, corner)
+  claim winding(edges, ring, point) == winding(edges, ring, corner)
 
   if point.x == cell.west {
     prove every edge in edges {
@@ -56,21 +56,21 @@ proof fn walk_from_corner(edges: [Edge], ring: Ring, cell: Cell, point: Point) {
 
   previous = Point { ..point, x: point.x - 1 }
   walk_from_corner(edges, ring, cell, previous)
-  ends_change_count(edges, ring, cell, previous, point)
+  ends_change_winding(edges, ring, cell, previous, point)
 
   // Those ends come in pairs.
   prove is_closed(segments_of(edges, ring))
 }
 
-// On a step east, the count of edges below goes up or down by one for each that ends there.
-proof fn ends_change_count(edges: [Edge], ring: Ring, cell: Cell, from: Point, to: Point) {
+// On a step east, the winding goes up or down by one for each edge that ends below there.
+proof fn ends_change_winding(edges: [Edge], ring: Ring, cell: Cell, from: Point, to: Point) {
   require every edge in edges { edge.segment.avoids(cell) }
   require cell.holds(from), cell.holds(to), from.x + 1 == to.x, from.y == to.y
 
   spec ends = date_line.ends_under(segments_of(edges, ring), to)
-  claim (count_under(edges, ring, from) + count_under(edges, ring, to) + ends) % 2 == 0
+  claim winding(edges, ring, to) == winding(edges, ring, from) + ends
 
   last = edges.last() else return
-  ends_change_count(edges[..edges.size - 1], ring, cell, from, to)
+  ends_change_winding(edges[..edges.size - 1], ring, cell, from, to)
   segment.step_east(last.segment, cell, from, to)
 }

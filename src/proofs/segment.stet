@@ -147,7 +147,7 @@ pub proof fn step_north(line: Segment, cell: Cell, from: Point, to: Point) {
 // It can only start or stop passing under such a cell at one of its own ends.
 pub proof fn step_east(line: Segment, cell: Cell, from: Point, to: Point) {
   require line.avoids(cell), cell.holds(from), cell.holds(to), from.x + 1 == to.x, from.y == to.y
-  claim (line.passes_under(from) != line.passes_under(to)) == line.ends_under(to)
+  claim line.winding(to) == line.winding(from) + line.ends_under(to)
 
   if line.run() == 0 {
     enters(line, cell)

@@ -4,7 +4,7 @@ part of sweep
 spec fn stands_for(stack: [Edge], edges: [Edge], x: Coordinate) -> Bool {
   (every edge in stack { edge.segment.west.x <= x }) and every point: Point {
     every ring: Ring {
-      point.x < x or count_under(stack, ring, point) == count_under(edges, ring, point)
+      point.x < x or winding(stack, ring, point) == winding(edges, ring, point)
     }
   }
 }
@@ -26,17 +26,13 @@ spec fn is_below(stack: [Edge], at: Int, point: Point) -> Bool {
   at >= stack.size or (at >= 0 and not stack[at].segment.passes_under(point))
 }
 
-// These are the rings that you're inside after crossing those edges.
-spec fn are_entered(inside: [Ring], crossed: [Edge]) -> Bool {
-  every ring: Ring {
-    inside.has(ring) == (crossed.count(edge => edge.ring == ring) % 2 == 1)
-  }
+// These are the rings that you're inside after crossing those edges, and how many times over.
+spec fn are_entered(inside: Windings, crossed: [Edge]) -> Bool {
+  every ring: Ring { inside.of(ring) == net_crossings(crossed, ring) }
 }
 
-spec fn covers(inside: [Ring], layer: Layer) -> Bool {
-  any ring in inside {
-    ring.layer == layer and ring.is_outer() and not any hole in inside { hole.is_hole_in(ring) }
-  }
+spec fn net_crossings(crossed: [Edge], ring: Ring) -> Int {
+  crossed.sum(edge => if edge.ring == ring { edge.segment.direction() } else { 0 })
 }
 
 proof fn both_grow(stack: [Edge], edges: [Edge], edge: Edge, x: Coordinate) {
@@ -47,7 +43,7 @@ proof fn both_grow(stack: [Edge], edges: [Edge], edge: Edge, x: Coordinate) {
 proof fn order_is_ignored(a: [Edge], b: [Edge]) {
   require is_permutation(a, b)
   claim every point: Point {
-    every ring: Ring { count_under(a, ring, point) == count_under(b, ring, point) }
+    every ring: Ring { winding(a, ring, point) == winding(b, ring, point) }
   }
 }
 
@@ -69,9 +65,7 @@ proof fn stack_decides(
 
   prove every point: Point {
     every ring: Ring {
-      if west <= point.x < east {
-        count_under(stack, ring, point) == count_under(edges, ring, point)
-      }
+      if west <= point.x < east { winding(stack, ring, point) == winding(edges, ring, point) }
     }
   }
 }
@@ -81,24 +75,24 @@ proof fn edges_under(stack: [Edge], west: Int, east: Int, gap: Int, point: Point
   require is_stacked(stack, west, east), west <= point.x < east, 0 <= gap <= stack.size
   require is_below(stack, gap, point), not is_below(stack, gap - 1, point)
   claim every ring: Ring {
-    count_under(stack, ring, point) == stack[..gap].count(edge => edge.ring == ring)
+    winding(stack, ring, point) == net_crossings(stack[..gap], ring)
   }
 
   prove every i in 0..gap { stack[i].segment.passes_under(point) }
 
   prove every i in gap..stack.size { not stack[i].segment.passes_under(point) }
 
-  prove every ring: Ring { count_under(stack[gap..], ring, point) == 0 }
+  prove every ring: Ring { winding(stack[gap..], ring, point) == 0 }
 }
 
 // The rings that were entered on the way up to a gap say whether each of its points is usable.
-proof fn gap_is_uniform(stack: [Edge], west: Int, east: Int, gap: Int, inside: [Ring]) {
+proof fn gap_is_uniform(stack: [Edge], west: Int, east: Int, gap: Int, inside: Windings) {
   require is_stacked(stack, west, east), 0 <= gap <= stack.size, are_entered(inside, stack[..gap])
   claim every point: Point {
     if west <= point.x < east
         and is_below(stack, gap, point)
         and not is_below(stack, gap - 1, point) {
-      is_usable(stack, point) == (covers(inside, :outline) and not covers(inside, :cloud))
+      is_usable(stack, point) == (inside.covers(:outline) and not inside.covers(:cloud))
     }
   } by {
     edges_under(stack, west, east, gap, point)
@@ -107,9 +101,9 @@ proof fn gap_is_uniform(stack: [Edge], west: Int, east: Int, gap: Int, inside: [
   }
 }
 
-proof fn same_rings(stack: [Edge], inside: [Ring], layer: Layer, point: Point) {
-  require every ring: Ring { inside.has(ring) == is_in_ring(stack, ring, point) }
-  claim covers(inside, layer) == is_in_layer(stack, layer, point)
+proof fn same_rings(stack: [Edge], inside: Windings, layer: Layer, point: Point) {
+  require every ring: Ring { (inside.of(ring) != 0) == is_in_ring(stack, ring, point) }
+  claim inside.covers(layer) == is_in_layer(stack, layer, point)
 }
 
 proof fn can_be_sorted(stack: [Edge], x: Coordinate) {
