@@ -11,6 +11,22 @@ pub fn Segment.between(from: Point, to: Point) -> Segment {
   Segment { west: from, east: to, is_reversed: false }
 }
 
+pub fn Segment.moved_east(self, step: Int) -> Segment {
+  Segment {
+    ..self,
+    west: Point { ..@west, x: @west.x + step },
+    east: Point { ..@east, x: @east.x + step },
+  }
+}
+
+pub fn Segment.start(self) -> Point {
+  if @is_reversed { @east } else { @west }
+}
+
+pub fn Segment.finish(self) -> Point {
+  if @is_reversed { @west } else { @east }
+}
+
 pub fn Segment.direction(self) -> Int {
   if @is_reversed { -1 } else { 1 }
 }

@@ -93,3 +93,21 @@ fn surrounds(pegs: [(Peg, Peg)], spot: Spot) -> Bool {
 
   turns != 0
 }
+
+// Returns true if some of the line between two spots is within reach of a third, on both axes. Each
+// axis allows a range of fractions of the way along, and the ranges have to meet.
+pub fn comes_near(from: Spot, to: Spot, spot: Spot, reach: Int) -> Bool {
+  var first = 0.0, last = 1.0
+  for (gap, step) in [(spot.x - from.x, to.x - from.x), (spot.y - from.y, to.y - from.y)] {
+    if step == 0 {
+      if gap.abs() > reach { return false }
+      continue
+    }
+
+    (a, b) = (F64(gap - reach) / F64(step), F64(gap + reach) / F64(step))
+    first = max(first, min(a, b))
+    last = min(last, max(a, b))
+  }
+
+  first <= last
+}
