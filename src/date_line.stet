@@ -30,6 +30,29 @@ pub fn flatten(ring: [Point]) -> List<Segment> {
   claim is_closed(result)
   claim if ring.is_empty() { result.is_empty() }
 
+  course = Course.of(ring)
+
+  // A ring that goes around the globe encloses the nearer pole, which is a line on the map. It goes
+  // back along that once for each turn.
+  y = if course.is_northern { quarter_turn } else { -quarter_turn }
+  x = if course.turns > 0 { half_turn } else { -half_turn }
+  pole = Segment.between(Point { x, y }, Point { x: -x, y })
+  var segments = take course.edges
+  segments.grow_by(course.turns.abs(), pole)
+  segments
+}
+
+// A ring's own edges on the map, and the net number of times that they go east around the globe.
+pub data Course { edges: List<Segment>, turns: Int, is_northern: Bool }
+
+pub fn Course.of(ring: [Point]) -> Course {
+  claim every x in -half_turn..half_turn { crossings(result.edges, x) == result.turns }
+  claim every point: Point {
+    if -half_turn < point.x < half_turn { ends_under(result.edges, point) == 0 }
+  }
+
+  claim if ring.is_empty() { result.edges.is_empty() and result.turns == 0 }
+
   var corners = copy ring
   corners.dedup()
   if corners.size > 1 and corners.first() == corners.last() { _ = corners.pop() }
@@ -51,15 +74,7 @@ pub fn flatten(ring: [Point]) -> List<Segment> {
   }
 
   proof round_trip(segments, first, travel)
-
-  // A ring that goes around the globe encloses the nearer pole, which is a line on the map. It goes
-  // back along that once for each turn.
-  y = if latitude_sum > 0 { quarter_turn } else { -quarter_turn }
-  x = if travel > 0 { half_turn } else { -half_turn }
-  pole = Segment.between(Point { x, y }, Point { x: -x, y })
-  segments.grow_by(Int(travel / full_turn).abs(), pole)
-
-  segments
+  Course { edges: segments, turns: Int(travel / full_turn), is_northern: latitude_sum > 0 }
 }
 
 // Returns the step east, of at most half a turn either way, that ends at the same longitude.

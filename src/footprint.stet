@@ -1,6 +1,7 @@
-// A scene's outline and clouds, as edges on the flat map, and what it means to be usable.
-import ./date_line { crossings, is_closed }
+// A scene's outline, clouds and margin, as edges on the flat map, and what it means to be usable.
+import ./date_line { Course, crossings, is_closed }
 import ./grid { Cell, Coordinate, Point, half_turn }
+import ./margin { Margin }
 import ./segment { Segment }
 
 part proofs/footprint
@@ -8,7 +9,7 @@ part proofs/footprint
 // The first ring is the outer one, and any others are holes in it.
 pub data Polygon { rings: List<List<Point>> }
 
-pub type Layer = outline | cloud
+pub type Layer = outline | cloud | margin
 
 // Names one ring of one polygon.
 pub data Ring { layer: Layer, polygon: Size, number: Size }
@@ -21,18 +22,37 @@ pub fn Ring.is_hole_in(self, outer: Ring) -> Bool {
 
 pub data Edge { segment: Segment, ring: Ring }
 
-pub fn edges_of(outline: [Polygon], clouds: [Polygon]) -> List<Edge> {
+// The margin of all the clouds is one ring.
+const margin_ring = Ring { layer: :margin, polygon: 0, number: 0 }
+
+pub fn edges_of(outline: [Polygon], clouds: [Polygon], cloud_margin: Margin = 0) -> List<Edge> {
   // Every ring of a scene is closed on the map.
   claim are_closed(result)
 
   // Each ring is there under its own name, and nothing else is.
   claim every ring: Ring {
-    polygons = if ring.layer == :outline { outline } else { clouds }
-    segments_of(result, ring) == date_line.flatten(corners_of(polygons, ring))
+    segments_of(result, ring) == match ring.layer {
+      :outline => date_line.flatten(corners_of(outline, ring))
+      :cloud => date_line.flatten(corners_of(clouds, ring))
+      :margin => if ring == margin_ring { margin_border(clouds, cloud_margin) } else { [] }
+    }
   }
 
   proof closed_when_joined(layer_edges(:outline, outline), layer_edges(:cloud, clouds))
-  layer_edges(:outline, outline) + layer_edges(:cloud, clouds)
+  var edges = layer_edges(:outline, outline) + layer_edges(:cloud, clouds)
+  border = ring_edges(margin_ring, margin_border(clouds, cloud_margin))
+  proof closed_when_joined(edges, border)
+  edges.append(border)
+  edges
+}
+
+fn margin_border(clouds: [Polygon], cloud_margin: Margin) -> List<Segment> {
+  if cloud_margin == 0 { [] } else { margin.around(written_edges(clouds), cloud_margin) }
+}
+
+// The line that closes a ring along a pole isn't one of these, so it gets no margin.
+pub fn written_edges(polygons: [Polygon]) -> List<Segment> {
+  polygons.flat_map(polygon => polygon.rings.flat_map(ring => Course.of(ring).edges))
 }
 
 fn layer_edges(layer: Layer, polygons: [Polygon]) -> List<Edge> {
@@ -51,7 +71,7 @@ fn layer_edges(layer: Layer, polygons: [Polygon]) -> List<Edge> {
           == if is_done { date_line.flatten(corners_of(polygons, ring)) } else { [] }
       }
 
-      more = ring_edges(Ring { layer, polygon, number }, corners)
+      more = ring_edges(Ring { layer, polygon, number }, date_line.flatten(corners))
       edges.append(more)
     }
   }
@@ -59,13 +79,14 @@ fn layer_edges(layer: Layer, polygons: [Polygon]) -> List<Edge> {
   edges
 }
 
-fn ring_edges(ring: Ring, corners: [Point]) -> List<Edge> {
+fn ring_edges(ring: Ring, segments: [Segment]) -> List<Edge> {
+  proved require is_closed(segments)
   claim are_closed(result)
   claim every other: Ring {
-    segments_of(result, other) == if other == ring { date_line.flatten(corners) } else { [] }
+    segments_of(result, other) == if other == ring { segments } else { [] }
   }
 
-  date_line.flatten(corners).map(segment => Edge { segment, ring })
+  segments.map(segment => Edge { segment, ring })
 }
 
 // A ring that the scene doesn't have has no corners.
@@ -87,12 +108,14 @@ pub spec fn has_segment(edges: [Edge], segment: Segment) -> Bool {
   any edge in edges { edge.segment == segment }
 }
 
-// A point is usable if it's in a polygon of the outline, and in no cloud.
+// A point is usable if it's in a polygon of the outline, and in no cloud or margin.
 pub spec fn is_usable(edges: [Edge], point: Point) -> Bool {
-  is_in_layer(edges, :outline, point) and not is_in_layer(edges, :cloud, point)
+  is_in_layer(edges, :outline, point)
+    and not is_in_layer(edges, :cloud, point)
+    and not is_in_layer(edges, :margin, point)
 }
 
-// No edge of the outline or of a cloud reaches the cell, and it's on the usable side of them all.
+// No edge of any layer reaches the cell, and it's on the usable side of them all.
 pub spec fn is_clear(edges: [Edge], cell: Cell) -> Bool {
   is_usable(edges, Point { x: cell.west, y: cell.south })
     and every edge in edges { edge.segment.avoids(cell) }

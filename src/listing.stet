@@ -3,6 +3,7 @@ import json { Json }
 import ./cover { Areas, Cover, Listed }
 import ./footprint { has_ground, is_clear, is_usable }
 import ./grid { Cell, Level, Point, key_holds }
+import ./margin { Margin }
 import ./plan { Budget }
 import ./scene { Scene }
 
@@ -17,8 +18,13 @@ pub data Listing {
 }
 
 // These claims are about the keys, as the reseller reads them.
-pub fn Listing.of(scene: Scene, default_budget: Budget, max_level: Level) -> Listing {
-  spec edges = footprint.edges_of(scene.outline, scene.clouds)
+pub fn Listing.of(
+  scene: Scene,
+  default_budget: Budget,
+  max_level: Level,
+  cloud_margin: Margin,
+) -> Listing {
+  spec edges = footprint.edges_of(scene.outline, scene.clouds, cloud_margin)
 
   // Every usable point on the map is in one of the cells.
   claim every point: Point {
@@ -62,7 +68,7 @@ pub fn Listing.of(scene: Scene, default_budget: Budget, max_level: Level) -> Lis
   }
 
   budget = scene.budget else default_budget
-  cover = Cover.of(footprint.edges_of(scene.outline, scene.clouds), budget, max_level)
+  cover = Cover.of(footprint.edges_of(scene.outline, scene.clouds, cloud_margin), budget, max_level)
   areas = cover.areas()
   line = Line {
     id: scene.id,

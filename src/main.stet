@@ -1,10 +1,11 @@
-// footprints CATALOG --out FILE [--budget N] [--max-level N]
+// footprints CATALOG --out FILE [--budget N] [--max-level N] [--cloud-margin DEGREES]
 import cli
 import io
 import system
 import ./catalog
 import ./grid { Level }
 import ./listing { Listing }
+import ./margin { Margin }
 import ./output
 import ./plan { Budget }
 import ./report { Report }
@@ -15,10 +16,11 @@ claim never uses files except [files.read, io.save_with]
 // No file is saved until it has been found fit to replace.
 claim before io.save_with(path, _, _) { output.check_replaceable(path) returned _ }
 
-// Every scene is listed with the budget and the level that were read from the command line.
-claim before Listing.of(_, budget, max_level) {
+// Every scene is listed with the budget, the level and the margin that were read from the command
+// line.
+claim before Listing.of(_, budget, max_level, margin) {
   any cli.read<Options>(_, _, _, _, _) returned options {
-    budget == options.budget and max_level == options.max_level
+    budget == options.budget and max_level == options.max_level and margin == options.margin()
   }
 }
 
@@ -28,10 +30,18 @@ data Options {
   out: cli.File,  // where to write the new catalog
   budget: Budget = 64,  // the most cells for a scene that has no cell_budget property
   max_level: Level = grid.finest_level,  // the level of the smallest cells to use
+  cloud_margin: Degrees = 0,  // also count the ground this near to a cloud's edges as unusable
 }
 
+type Degrees = F64 where 0 <= it <= 1, "must be a number from 0 to 1"
+
+fn Options.margin(self) -> Margin { grid.from_degrees(@cloud_margin) }
+
 Options is cli.Cli {
-  catalog as "CATALOG", out as "-o --out", budget as "-b --budget"
+  catalog as "CATALOG",
+  out as "-o --out",
+  budget as "-b --budget",
+  cloud_margin as "--cloud-margin DEGREES"
 }
 
 type Refusal = output_is_input | mistakes(Int)
@@ -68,7 +78,7 @@ fn convert(options: Options) -> Report {
 
       // After a mistake, the rest is only read for more of them.
       :scene(scene) => if mistake_count == 0 {
-        listing = Listing.of(scene, options.budget, options.max_level)
+        listing = Listing.of(scene, options.budget, options.max_level, options.margin())
         add(listing.line)
         report.add(listing)
       }

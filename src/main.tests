@@ -202,6 +202,20 @@ fn expect_report(options: Str, scenes: [Text], report: Str) {
 const pampas = "[-59,-35],[-58,-35],[-58,-34],[-59,-34],[-59,-35]"
 const middle = "[-58.7,-34.7],[-58.3,-34.7],[-58.3,-34.3],[-58.7,-34.3],[-58.7,-34.7]"
 
+test "a run that's repeated writes the same catalog again" with scenarios {
+  report = """
+        full  partial     usable km2      false km2  overstated  scene
+           0        1      10189.647       9971.851      97.86%  a
+           0        1      10189.647       9971.851      97.86%  total of 1 scene
+
+    """
+  with_tool(() => {
+    expect run_command("- --out out --budget 1", input: feature("a", [pampas], []))
+      == CommandResult { stdout: report }
+    expect read_file("out") == old_catalog
+  })
+}
+
 test "ground that a ring goes around twice is inside it" with scenarios {
   twice = middle + ",[-58.3,-34.7],[-58.3,-34.3],[-58.7,-34.3],[-58.7,-34.7]"
   looped = "[-58.9,-34.9],[-58.3,-34.9],[-58.3,-34.3],[-58.7,-34.3],[-58.7,-34.7],[-58.1,-34.7],"
@@ -238,4 +252,54 @@ test "a ring may be traced twice around a pole, or across the date line" with sc
 
     """
   expect_report("--budget 1000 --max-level 8", scenes, report)
+}
+
+test "a small margin removes the slivers beside a clipped cloud" with scenarios {
+  outline = "[-58.02,-34.03],[-57.97,-34.02],[-57.98,-33.97],[-58.03,-33.98],[-58.02,-34.03]"
+  cut = "[-58.003333,-34.026666]"
+  whole = "[-58.02,-34.03],{cut},[-57.97,-34.02],[-57.98,-33.97],[-58.03,-33.98],[-58.02,-34.03]"
+  half = "{cut},[-57.97,-34.02],[-57.98,-33.97],[-58.013333,-33.976667],{cut}"
+  scenes = [feature("overcast", [outline], [whole]), feature("clipped", [outline], [half])]
+  report = """
+        full  partial     usable km2      false km2  overstated  scene
+           0        0          0.000          0.000           -  overcast
+           1       19          8.882          4.727      53.22%  clipped
+           1       19          8.882          4.727      53.22%  total of 2 scenes
+
+    """
+  expect_report("--budget 500 --max-level 16 --cloud-margin 0.000002", scenes, report)
+}
+
+test "a margin grows a cloud, even across the date line, but not a hole" with scenarios {
+  fiji = "[179,-17],[180,-17],[180,-16],[179,-16],[179,-17]"
+  beyond = "[-179.98,-16.7],[-179.5,-16.7],[-179.5,-16.3],[-179.98,-16.3],[-179.98,-16.7]"
+  scenes = [
+    feature("box", [pampas], [middle]),
+    feature("hole", [pampas, middle], []),
+    feature("across", [fiji], [beyond]),
+  ]
+  report = """
+        full  partial     usable km2      false km2  overstated  scene
+           0       60       5196.688       4249.074      81.77%  box
+           7       45       8559.286       4035.112      47.14%  hole
+           6       23      10776.208       1768.181      16.41%  across
+          13      128      24532.182      10052.367      40.98%  total of 3 scenes
+
+    """
+  expect_report("--budget 500 --max-level 12 --cloud-margin 0.15", scenes, report)
+}
+
+test "a margin is a number from 0 to 1" with scenarios {
+  with_tool(() => {
+    for wrong in ["1.5", "1.000000001", "-0.1", "-1e-30", "NaN", "inf", "1e999", "wide", ""] {
+      result = run_command("in -o new --cloud-margin {wrong}")
+      expect result.exit_code == 2 and result.stdout == ""
+      expect result.stderr.contains("cloud-margin") and read_file("new") is none
+    }
+
+    expect run_command("in -o out --cloud-margin 1").exit_code == 0
+    for nothing in ["0", "1e-13"] {
+      expect run_command("in -o out --cloud-margin {nothing}") == run_command("in -o out")
+    }
+  })
 }

@@ -142,7 +142,7 @@ fn Ground.add_strip(edit self, stack: [Edge], west: Coordinate, east: Coordinate
 
     inside.cross(floor)
     proof gap_is_uniform(stack, west, east, at + 1, inside)
-    if inside.is_in(:outline) and not inside.is_in(:cloud) {
+    if inside.is_in(:outline) and not inside.is_in(:cloud) and not inside.is_in(:margin) {
       prove floor.segment.passes_under(grid.far_north(west))
       ceiling = stack.get(at + 1) else panic("a ring is closed, so it has an edge further north")
       @add(Trapezoid { west, east, floor: floor.segment, ceiling: ceiling.segment })

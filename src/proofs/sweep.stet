@@ -92,12 +92,14 @@ proof fn gap_is_uniform(stack: [Edge], west: Int, east: Int, gap: Int, inside: W
     if west <= point.x < east
         and is_below(stack, gap, point)
         and not is_below(stack, gap - 1, point) {
-      is_usable(stack, point) == (inside.covers(:outline) and not inside.covers(:cloud))
+      is_usable(stack, point)
+        == (inside.covers(:outline) and not inside.covers(:cloud) and not inside.covers(:margin))
     }
   } by {
     edges_under(stack, west, east, gap, point)
     same_rings(stack, inside, :outline, point)
-    same_rings(stack, inside, :cloud, point)  // The same reasoning goes for the clouds.
+    same_rings(stack, inside, :cloud, point)   // The same reasoning goes for the clouds.
+    same_rings(stack, inside, :margin, point)  // So it does for their margin.
   }
 }
 
