@@ -3,8 +3,9 @@ import ./grid { world }
 import ./sketches { Sketch, box, polygon }
 import ./sweep
 
-fn usable_km2(outline: Polygon, clouds: [Polygon]) -> Text {
-  within(sweep.usable_ground(footprint.edges_of([outline], clouds)), world).to_fixed(1)
+fn usable_km2(outline: Polygon, clouds: [Polygon], margin: F64 = 0) -> Text {
+  edges = footprint.edges_of([outline], clouds, grid.from_degrees(margin))
+  within(sweep.usable_ground(edges), world).to_fixed(1)
 }
 
 test "the top cell has the area of the Earth" {
@@ -41,4 +42,27 @@ test "the quarters of a cell add up to it" (sketch: Sketch) {
     cell = quarters.max_by(q => within(ground, q) * (of_cell(q) - within(ground, q)))
       else panic("there are four")
   }
+}
+
+test "a margin grows a box into a box, even one with no width or height" {
+  (east, north) = (each(2.0, 3.0), each(2.0, 3.0))
+  expect usable_km2(box(0, 0, 9, 9), [box(2, 2, east, north)], margin: 0.5)
+    == usable_km2(box(0, 0, 9, 9), [box(1.5, 1.5, east + 0.5, north + 0.5)])
+}
+
+fn cap(latitude: F64) -> Polygon { polygon([0.0, 120.0, -120.0].map(x => (x, latitude))) }
+
+test "a margin stops at the pole" {
+  up = each(1.0, -1.0)
+  expect usable_km2(cap(80 * up), [box(0, 85 * up, 40, 89.5 * up)], margin: 1)
+    == usable_km2(cap(80 * up), [box(-1, 84 * up, 41, 90 * up)])
+}
+
+test "a pole that a cloud's rings enclose has no margin of its own" {
+  up = each(1.0, -1.0)
+  belt = each(
+    Polygon { rings: cap(70 * up).rings + cap(85 * up).rings },
+    box(-180, 70 * up, 180, 85 * up),
+  )
+  expect usable_km2(cap(80 * up), [belt], margin: 1) == usable_km2(cap(86 * up), [])
 }

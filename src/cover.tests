@@ -24,8 +24,9 @@ test "a sketch's cells keep every rule" (sketch: Sketch, budget: TestBudget, max
 
 // The claim's exception for hairlines would allow a cell where two edges meet under a cloud.
 test "each of a sketch's cells has some usable area" (sketch: Sketch, budget: TestBudget) {
-  ground = sweep.usable_ground(sketch.edges())
-  cells = Cover.of(sketch.edges(), budget, 24).cells
+  edges = sketch.edges(margin: each(0, 125))
+  ground = sweep.usable_ground(edges)
+  cells = Cover.of(edges, budget, 24).cells
   expect cells.all(listed => area.within(ground, listed.cell) > 0)
 }
 
@@ -77,4 +78,24 @@ test "rounding doesn't give a sliver a negative area" {
   (east, north) = (F64(each(1..=8)) / 1e9, 89.9999 + F64(each(0..8)) / 1e9)
   sliver = sketches.polygon([(0, 89.9999), (east, north), (east, north + 1e-9)])
   expect cover_of(sliver, [], 1).areas().usable >= 0
+}
+
+// These are in millionths of a degree.
+type Offset = Int where 0 <= it <= 100_000
+type Percent = Int where 1 <= it <= 99
+
+test "with the recommended margin, a cloud that was clipped to the outline leaves no cells" (
+  corners: [(Offset, Offset); 4],
+  cuts: [Percent; 4],
+) {
+  var clipped = List<(Int, Int)>()
+  for at, (x, y) in corners {
+    (next_x, next_y) = corners[(at + 1) % 4]
+    clipped.extend([(x, y), (x + (next_x - x) * cuts[at] / 100, y + (next_y - y) * cuts[at] / 100)])
+  }
+
+  outline = sketches.polygon(corners.map(((x, y)) => (F64(x) / 1e6, F64(y) / 1e6)))
+  cloud = sketches.polygon(clipped.map(((x, y)) => (F64(x) / 1e6, F64(y) / 1e6)))
+  edges = footprint.edges_of([outline], [cloud], grid.from_degrees(0.000002))
+  expect Cover.of(edges, 64, 24).cells.is_empty()
 }

@@ -1,5 +1,5 @@
 import ./footprint { Polygon }
-import ./sketches { box, cell_at, polygon }
+import ./sketches { Peg, Spot, box, cell_at, polygon }
 
 fn scene(outline: Polygon, clouds: [Polygon]) -> Patch {
   Patch.whole(footprint.edges_of([outline], clouds))
@@ -56,4 +56,24 @@ test "a cell is full only if it's inside the outline, and clear of all clouds an
 test "the date line isn't an edge of a scene that crosses it" {
   beside = cell_at(west: each(-180, 135) * grid.degree, south: 0, level: 3)
   expect scene(box(130, -1, -130, 46), []).narrowed(beside).is_full()
+}
+
+// The cloud's corners and its margin are whole numbers of cells, so many cells only just touch it.
+test "a cell is full just if it doesn't touch a cloud or its margin" (pegs: [(Peg, Peg); 5]) {
+  (side, width) = (grid.full_turn >> 10, each(1, 2))
+
+  // Of the 1,024 columns, these are in the middle of the map, on the date line, and beside it.
+  first_column = each(512, 1020, 1015, 1)
+  ring = pegs.map(((x, y)) => Point { x: (first_column + x - 512) * side, y: y * side })
+  middle = F64(first_column - 512) * 360 / 1024
+  outline = box(middle - 9, -9, middle + 9, 9)
+  whole = Patch.whole(footprint.edges_of([outline], [Polygon { rings: [ring] }], width * side))
+  for x in -3..11 {
+    for y in -3..11 {
+      cell = cell_at(((first_column + x).floor_mod(1024) - 512) * side, y * side, 10)
+      center = Spot { x: 1000 * x + 500, y: 1000 * y + 500 }
+      is_touched = sketches.is_near_ring(pegs, center, 1000 * width + 500)
+      expect whole.narrowed(cell).is_full() == not (is_touched or sketches.surrounds(pegs, center))
+    }
+  }
 }

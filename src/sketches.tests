@@ -69,8 +69,16 @@ fn Sketch.polygons(self, shapes: [Shape]) -> List<Polygon> {
   shapes.map(shape => Polygon { rings: [@ring(shape.outer)] + shape.holes.map(h => @ring(h)) })
 }
 
-pub fn Sketch.edges(self) -> List<Edge> {
-  footprint.edges_of(@polygons(@outlines()), @polygons(@clouds))
+// The margin is in thousandths of a square, here and below.
+pub fn Sketch.edges(self, margin: Int = 0) -> List<Edge> {
+  footprint.edges_of(@polygons(@outlines()), @polygons(@clouds), margin * @place.square / 1000)
+}
+
+pub fn Sketch.is_in_margin(self, spot: Spot, margin: Int) -> Bool {
+  @clouds.any(cloud => {
+    is_near_ring(cloud.outer, spot, margin)
+      or cloud.holes.any(hole => is_near_ring(hole, spot, margin))
+  })
 }
 
 pub fn Sketch.is_usable(self, spot: Spot) -> Bool {
@@ -82,7 +90,7 @@ fn Shape.has(self, spot: Spot) -> Bool {
 }
 
 // Of the edges to the east of the spot, those that go south cancel those that go north.
-fn surrounds(pegs: [(Peg, Peg)], spot: Spot) -> Bool {
+pub fn surrounds(pegs: [(Peg, Peg)], spot: Spot) -> Bool {
   (x, y) = (F64(spot.x) / 1000, F64(spot.y) / 1000)
   var turns = 0
   for at, (x0, y0) in pegs {
@@ -92,6 +100,13 @@ fn surrounds(pegs: [(Peg, Peg)], spot: Spot) -> Bool {
   }
 
   turns != 0
+}
+
+pub fn is_near_ring(pegs: [(Peg, Peg)], spot: Spot, reach: Int) -> Bool {
+  corners = pegs.map(((x, y)) => Spot { x: x * 1000, y: y * 1000 })
+  any at, corner in corners {
+    comes_near(corner, corners[(at + 1) % corners.size], spot, reach)
+  }
 }
 
 // Returns true if some of the line between two spots is within reach of a third, on both axes. Each

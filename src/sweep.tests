@@ -14,6 +14,17 @@ test "each usable spot is in one trapezoid, and no other spot is in any" (sketch
   }
 }
 
+test "a margin takes away just the spots that are near a cloud's edges" (sketch: Sketch) {
+  margin = each(125, 500)
+  if margin * sketch.place.square > 1000 * degree { return }
+
+  ground = usable_ground(sketch.edges(margin))
+  for spot in sketches.spots() {
+    holders = ground.count(trapezoid => trapezoid.holds(sketch.point_at(spot)))
+    expect holders == Int(sketch.is_usable(spot) and not sketch.is_in_margin(spot, margin))
+  }
+}
+
 test "a box across the date line is split in two" {
   expect ground_of([box(179, 0, -178, 1)], []).map(t => (t.west / degree, t.east / degree))
     == [(-180, -178), (179, 180)]
