@@ -20,6 +20,10 @@ pub spec fn crossings(segments: [Segment], x: Coordinate) -> Int {
   segments.sum(segment => segment.crossing(x))
 }
 
+pub spec fn winding_of(segments: [Segment], point: Point) -> Int {
+  segments.sum(segment => segment.winding(point))
+}
+
 pub spec fn ends_under(segments: [Segment], point: Point) -> Int {
   segments.sum(segment => segment.ends_under(point))
 }
