@@ -38,11 +38,22 @@ pub fn edges_of(outline: [Polygon], clouds: [Polygon], cloud_margin: Margin = 0)
     }
   }
 
+  // The margin has all that's nearer than its width to the clouds' edges, and nothing that's
+  // further.
+  claim every point: Point {
+    if is_in_layer(result, :margin, point) {
+      margin.is_near(written_edges(clouds), point, cloud_margin)
+    } else if cloud_margin > 0 and grid.world.holds(point) {
+      not margin.is_near(written_edges(clouds), point, cloud_margin - 1)
+    }
+  }
+
   proof closed_when_joined(layer_edges(:outline, outline), layer_edges(:cloud, clouds))
   var edges = layer_edges(:outline, outline) + layer_edges(:cloud, clouds)
   border = ring_edges(margin_ring, margin_border(clouds, cloud_margin))
   proof closed_when_joined(edges, border)
   edges.append(border)
+  proof margin_is_one_ring(edges)
   edges
 }
 
@@ -52,6 +63,12 @@ fn margin_border(clouds: [Polygon], cloud_margin: Margin) -> List<Segment> {
 
 // The line that closes a ring along a pole isn't one of these, so it gets no margin.
 pub fn written_edges(polygons: [Polygon]) -> List<Segment> {
+  claim every edge: Segment {
+    result.has(edge) == any polygon in polygons {
+      any ring in polygon.rings { Course.of(ring).edges.has(edge) }
+    }
+  }
+
   polygons.flat_map(polygon => polygon.rings.flat_map(ring => Course.of(ring).edges))
 }
 

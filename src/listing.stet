@@ -1,7 +1,7 @@
 // One scene's line in the new catalog.
 import json { Json }
 import ./cover { Areas, Cover, Listed }
-import ./footprint { has_ground, is_clear, is_usable }
+import ./footprint { has_ground, is_clear, is_in_layer, is_usable }
 import ./grid { Cell, Level, Point, key_holds }
 import ./margin { Margin }
 import ./plan { Budget }
@@ -29,6 +29,26 @@ pub fn Listing.of(
   // Every usable point on the map is in one of the cells.
   claim every point: Point {
     if grid.world.holds(point) and is_usable(edges, point) { result.cells_at(point) == 1 }
+  }
+
+  // The margin loses no ground that's further than that from the clouds' edges.
+  spec cloud_edges = footprint.written_edges(scene.clouds)
+  claim every point: Point {
+    if grid.world.holds(point)
+        and is_in_layer(edges, :outline, point)
+        and not is_in_layer(edges, :cloud, point)
+        and not margin.is_near(cloud_edges, point, cloud_margin) {
+      result.cells_at(point) == 1
+    }
+  }
+
+  // No point in a full cell is nearer than that.
+  claim every key in result.full_cells {
+    every point: Point {
+      if cloud_margin > 0 and key_holds(key, point) {
+        not margin.is_near(cloud_edges, point, cloud_margin - 1)
+      }
+    }
   }
 
   // No point is in two cells.

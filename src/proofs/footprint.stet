@@ -74,3 +74,20 @@ proof fn ends_change_winding(edges: [Edge], ring: Ring, cell: Cell, from: Point,
   ends_change_winding(edges[..edges.size - 1], ring, cell, from, to)
   segment.step_east(last.segment, cell, from, to)
 }
+
+proof fn margin_is_one_ring(edges: [Edge]) {
+  require every ring: Ring {
+    if ring.layer == :margin and ring != margin_ring { segments_of(edges, ring).is_empty() }
+  }
+
+  claim every point: Point {
+    is_in_layer(edges, :margin, point)
+      == (date_line.winding_of(segments_of(edges, margin_ring), point) != 0)
+  } by {
+    prove every ring: Ring {
+      winding(edges, ring, point) == date_line.winding_of(segments_of(edges, ring), point)
+    }
+
+    prove is_in_layer(edges, :margin, point) == is_in_ring(edges, margin_ring, point)
+  }
+}
