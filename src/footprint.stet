@@ -51,7 +51,6 @@ pub fn edges_of(outline: [Polygon], clouds: [Polygon], cloud_margin: Margin = 0)
   proof closed_when_joined(layer_edges(:outline, outline), layer_edges(:cloud, clouds))
   var edges = layer_edges(:outline, outline) + layer_edges(:cloud, clouds)
   border = ring_edges(margin_ring, margin_border(clouds, cloud_margin))
-  proof closed_when_joined(edges, border)
   edges.append(border)
   proof margin_is_one_ring(edges)
   edges
@@ -183,11 +182,6 @@ pub spec fn is_in_ring(edges: [Edge], ring: Ring, point: Point) -> Bool {
 pub proof fn retracing_changes_nothing(edges: [Edge], ring: Ring, point: Point) {
   spec retraced = edges + edges.filter(edge => edge.ring == ring)
   claim is_usable(retraced, point) == is_usable(edges, point)
-
-  prove every other: Ring {
-    winding(retraced, other, point)
-      == winding(edges, other, point) + if other == ring { winding(edges, other, point) } else { 0 }
-  }
 
   prove every other: Ring {
     is_in_ring(retraced, other, point) == is_in_ring(edges, other, point)

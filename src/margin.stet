@@ -88,9 +88,7 @@ fn moved_copies(edges: [Segment], shift: Int, margin: Margin) -> List<Segment> {
   claim are_moved(result, edges, shift, margin)
 
   var copies = List<Segment>()
-  for at, edge in edges {
-    invariant are_moved(copies, edges[..at], shift, margin)
-
+  for edge in edges {
     proof out_of_reach(edge, shift, margin)
     if edge.west.x + shift <= half_turn + margin and edge.east.x + shift >= -half_turn - margin {
       moved = edge.moved_east(shift)

@@ -140,8 +140,6 @@ proof fn sides_pass(start: Brush, end: Brush, edge: Segment, point: Point) {
   side_moves(edge, low, lean, -margin, point)
   side_moves(edge, high, -lean, margin, point)
   prove lean * edge.rise() == margin * edge.rise().abs()
-  prove low.passes_under(point) == (spans_low and is_over_low)
-  prove high.passes_under(point) == (spans_high and is_over_high)
 }
 
 proof fn side_moves(edge: Segment, side: Segment, east: Int, north: Int, point: Point) {
@@ -173,20 +171,10 @@ proof fn between_sides(edge: Segment, center: Point, margin: Margin, point: Poin
       and (edge.rise() >= 0 or east <= margin) {
     not is_over_north_side(edge, margin, point)
   }
-
-  prove edge.side_of(point.x, point.y) == north * edge.run() - east * edge.rise()
 }
 
 proof fn near_is_swept(edge: Segment, margin: Margin, point: Point) {
   claim if comes_within(edge, point.x, point.y, margin - 1) { is_swept(edge, margin, point) }
-
-  reach = margin - 1
-  prove every way: Fraction {
-    if is_within_at(edge, point.x, point.y, reach, way) { is_swept(edge, margin, point) }
-  } by {
-    segment.on_the_way(edge.west.x, edge.run(), point.x - reach, point.x + reach, way)
-    segment.on_the_way(edge.west.y, edge.rise(), point.y - reach, point.y + reach, way)
-  }
 }
 
 // The edge starts within reach, or comes within it from the west, the south or the north.
@@ -230,11 +218,6 @@ proof fn reach_moves(edge: Segment, moved: Segment, shift: Int, reach: Int) {
   claim every point: Point {
     comes_within(moved, point.x, point.y, reach)
       == comes_within(edge, point.x - shift, point.y, reach)
-  } by {
-    prove every way: Fraction {
-      is_within_at(moved, point.x, point.y, reach, way)
-        == is_within_at(edge, point.x - shift, point.y, reach, way)
-    }
   }
 }
 
@@ -242,15 +225,6 @@ proof fn out_of_reach(edge: Segment, shift: Int, margin: Margin) {
   claim every point: Point {
     if comes_within(edge, point.x - shift, point.y, margin - 1) {
       edge.west.x - margin <= point.x - shift <= edge.east.x + margin
-    }
-  } by {
-    x = point.x - shift
-    prove every way: Fraction {
-      if is_within_at(edge, x, point.y, margin - 1, way) {
-        edge.west.x - margin <= x <= edge.east.x + margin
-      }
-    } by {
-      segment.on_the_way(edge.west.x, edge.run(), x - (margin - 1), x + (margin - 1), way)
     }
   }
 }

@@ -130,7 +130,7 @@ proof fn enters(line: Segment, cell: Cell) {
 }
 
 // If a value on the way from `start` is in a range, the range isn't beyond either end.
-pub proof fn on_the_way(start: Int, step: Int, low: Int, high: Int, way: Fraction) {
+proof fn on_the_way(start: Int, step: Int, low: Int, high: Int, way: Fraction) {
   require 0 <= way.top <= way.bottom, way.bottom > 0
   require low * way.bottom <= start * way.bottom + step * way.top <= high * way.bottom
   claim low <= max(start, start + step) and min(start, start + step) <= high

@@ -97,15 +97,13 @@ proof fn gap_is_uniform(stack: [Edge], west: Int, east: Int, gap: Int, inside: W
     }
   } by {
     edges_under(stack, west, east, gap, point)
-    same_rings(stack, inside, :outline, point)
-    same_rings(stack, inside, :cloud, point)   // The same reasoning goes for the clouds.
-    same_rings(stack, inside, :margin, point)  // So it does for their margin.
+    same_rings(stack, inside, point)
   }
 }
 
-proof fn same_rings(stack: [Edge], inside: Windings, layer: Layer, point: Point) {
+proof fn same_rings(stack: [Edge], inside: Windings, point: Point) {
   require every ring: Ring { (inside.of(ring) != 0) == is_in_ring(stack, ring, point) }
-  claim inside.covers(layer) == is_in_layer(stack, layer, point)
+  claim every layer: Layer { inside.covers(layer) == is_in_layer(stack, layer, point) }
 }
 
 proof fn can_be_sorted(stack: [Edge], x: Coordinate) {
