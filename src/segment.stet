@@ -134,7 +134,7 @@ pub spec fn Segment.stays_under(self, other: Segment, west: Int, east: Int) -> B
 
 // This is negative if the segment is south of the other at x, positive if north, and 0 if they
 // meet.
-pub fn Segment.compare_at(self, other: Segment, x: Coordinate) -> i128 {
+pub inline fn Segment.compare_at(self, other: Segment, x: Coordinate) -> i128 {
   require @spans(x) and other.spans(x)
   claim (result < 0) == (@height_over(other, x) < 0)
   claim (result > 0) == (@height_over(other, x) > 0)

@@ -156,14 +156,6 @@ fn Ground.add(edit self, gap: Trapezoid) {
     any_holds(@trapezoids, point) == (any_holds(old @trapezoids, point) or gap.holds(point))
   }
 
-  // There's nothing between two edges that lie along each other, as when a cloud ends at the
-  // outline.
-  if gap.floor.compare_at(gap.ceiling, gap.west) == 0
-      and gap.floor.compare_at(gap.ceiling, gap.east - 1) == 0 {
-    proof segment.in_order_between(gap.ceiling, gap.floor, gap.west, gap.east - 1)
-    return
-  }
-
   // Most gaps carry on from the last strip. Joining them leaves about one trapezoid for each edge.
   if @latest_on_floor.get(gap.floor) is some(at) {
     edit latest = @trapezoids[at]
@@ -171,6 +163,14 @@ fn Ground.add(edit self, gap: Trapezoid) {
       latest.east = gap.east
       return
     }
+  }
+
+  // There's nothing between two edges that lie along each other, as when a cloud ends at the
+  // outline.
+  if gap.floor.compare_at(gap.ceiling, gap.west) == 0
+      and gap.floor.compare_at(gap.ceiling, gap.east - 1) == 0 {
+    proof segment.in_order_between(gap.ceiling, gap.floor, gap.west, gap.east - 1)
+    return
   }
 
   @latest_on_floor[gap.floor] = @trapezoids.size
