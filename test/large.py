@@ -125,3 +125,15 @@ _header, *rows, total = report.decode().splitlines()
 for number, row in enumerate(rows):
     check_row(row, str(number), *figures[number])
 check_row(total, f"total of {len(scenes):,} scenes", *map(sum, zip(*figures)))
+
+# A margin moves each quarter of a round cloud outward. This one is thousands of its edges wide.
+angles = [(n + 0.5) * math.tau / 100_000 for n in range(100_000)]
+cloud = [(0.02 * math.cos(angle), 0.02 * math.sin(angle)) for angle in angles + angles[:1]]
+grown = [(x + math.copysign(0.01, x), y + math.copysign(0.01, y)) for x, y in cloud]
+outline = blob(0, 0, 0.1, 4)
+subprocess.check_output(
+    [os.environ["PROGRAM"], "-", "--out", "cells", "--cloud-margin", "0.01"],
+    input=json.dumps(feature(0, 1000, outline, [cloud])).encode(),
+)
+with open("cells") as cells:
+    check(json.load(cells), 1000, outline, [grown])
