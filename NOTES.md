@@ -21,7 +21,7 @@ There are none.
 - A hairline, which is ground thinner than about 27 nanometers, may be listed or not.
 - A hole is cut from its own polygon only.
 - Scenes and budgets have no size limit. README.md has the sizes that are slow.
-- Ground is unusable if some point on an edge of a ring in `properties.clouds` is within `--cloud-margin` of it in both longitude and latitude. The margin reaches across the date line, and stops at the poles. The outline and its holes get none.
+- A hole in a cloud is narrowed by the margin. A pole that a cloud's ring encloses gets no margin, unless an edge is written along it.
 - `--cloud-margin` is from 0 to 1, and is rounded as coordinates are. The default, 0, changes nothing, speed included.
 - If any scene has a mistake, every faulty scene is reported and nothing is written.
 - `--out` is checked before the catalog is read, and again just before it's replaced. It's also refused if it can't be read, or if its first line is a FeatureCollection, even one that has `full_cells`.

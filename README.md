@@ -22,6 +22,7 @@ percentage of the usable area.
 | `-o`, `--out FILE` | Where to write the new catalog. |
 | `-b`, `--budget N` | The most cells for a scene that has no budget of its own. The default is 64. |
 | `--max-level N` | The level of the smallest cells, from 0 to 24. The default is 24, or 2.4 m. |
+| `--cloud-margin DEGREES` | How far to grow the clouds, from 0 to 1. The default is 0. |
 
 So that it can't destroy an archive, `--out` replaces an ordinary file only if that's empty, or its
 first line is a JSON object that has `full_cells` and no `geometry`.
@@ -47,6 +48,29 @@ longitudes, as written, are more than 360° apart is a mistake.
 Ground is inside a ring if the ring winds around it a net number of times other than zero. So a ring
 may be traced twice, but opposite windings cancel. A ring that goes around the globe any net number
 of times other than zero encloses the nearer pole.
+
+## Cloud margin
+A cloud that was clipped to the outline leaves slivers of ground where its corners were rounded, and
+they use up the budget. For coordinates with six decimal places, use `--cloud-margin 0.000002` to
+remove them.
+
+Ground is then also unusable if some point on an edge of a ring in `properties.clouds` is within the
+margin of it in both longitude and latitude. So a box grows into a box. The margin reaches across
+the date line and stops at the poles, and a cell that touches it isn't full. The outline and its
+holes get no margin.
+
+A margin costs time, and more so for many or jagged clouds. These were measured on one core:
+
+| Catalog | No margin | 0.000002 |
+|-|-:|-:|
+| 20,000 scenes, each with three clouds of 6 corners | 6.1 s | 8.1 s |
+| 1,000 scenes, each with three jagged clouds of 100 corners | 0.9 s | 2.9 s |
+| One smooth cloud of 100,000 corners | 0.16 s | 0.23 s |
+| One jagged cloud of 5,000 corners | 0.04 s | 0.45 s |
+| One scene with 40,000 small clouds | 2.5 s | 34 s |
+
+A margin that spans many jags is far slower. At 0.02, the jagged cloud of 5,000 corners takes 43 s,
+while the smooth one stays under 0.3 s.
 
 ## Output
 The new catalog has a line of JSON for each scene, in the input's order, with its other properties
@@ -79,18 +103,20 @@ be slow, in two ways:
 
 ## What's proved, and what's tested
 These are proved of the keys in `full_cells` and `partial_cells`, read as Output describes, for any
-scene, budget and level (`Listing.of` in src/listing.stet). A point here is one whose coordinates are
-whole numbers of the program's unit, about 27 nanometers. It's usable if it's in one of the outline's
-polygons and in none of the clouds', once their rings are laid flat on the map. It's in a polygon if
-it's inside the first ring, and outside that polygon's holes.
+scene, budget, level and margin (`Listing.of` in src/listing.stet). A point here is one whose
+coordinates are whole numbers of the program's unit, about 27 nanometers. It's usable if it's in one
+of the outline's polygons, and in none of the clouds' or their margin, once their rings are laid flat
+on the map. It's in a polygon if it's inside the first ring, and outside that polygon's holes.
 
 - Each key names a cell of the grid, at a level no finer than `--max-level`.
 - Every usable point is in one of the scene's cells.
 - No point is in two of a scene's cells.
 - A scene has no more cells than its `cell_budget`, or `--budget` if it has none.
-- Every point in a full cell is usable, and no edge of the outline, a hole or a cloud enters or
-  touches that cell.
+- Every point in a full cell is usable, and no edge of the outline, a hole, a cloud or the margin
+  enters or touches that cell.
 - Any listed cell of which that's true is marked full.
+- A margin loses no point that's further than that from every cloud's edges, and no point in a full
+  cell is nearer. What happens at exactly that distance is only tested.
 - Every listed cell has a usable point, or else a hairline: two edges, not on one line, that pass
   between two of its neighboring points. The proof doesn't say that a hairline is usable. Tests
   check that the cells of generated scenes each have some usable area, and NOTES.md has the known
@@ -99,7 +125,8 @@ it's inside the first ring, and outside that polygon's holes.
 These are proved of the steps on the way:
 
 - Every ring of the outline and the clouds is laid flat and used, as part of its own polygon.
-- Every ring is closed once it's laid flat, even across the date line or around a pole.
+- Every ring is closed once it's laid flat, even across the date line or around a pole. So is the
+  margin.
 - So subtracting the clouds from the outline never crashes.
 - Repeating all of a flattened ring's edges doesn't change which points are usable.
 - The formula for which side of an edge a point is on agrees with the edge's latitude there.
@@ -114,6 +141,8 @@ These are only tested:
 - That a ring holds the right ground once it's laid flat. Tests compare generated rings with a model
   of the globe, including rings that go around a pole, have corners at both 180° and -180°, are as
   wide as the world, or are traced several times.
+- That a cell that only just touches a margin isn't full, and that one that's clear of it is. Tests
+  compare generated clouds with an exact model.
 - That each scene's line reaches the file as the right JSON. The proofs end where the id and the two
   lists of keys are given to the JSON writer.
 - The areas and the report. A script works them out separately for 5,000 scenes.
