@@ -14,6 +14,8 @@ There are none.
 8. Every listed cell has usable ground, or a hairline.
 9. Each key names its own cell, which is on the grid and no finer than `--max-level`.
 10. Tracing a ring a second time in the same direction never changes which ground is usable.
+11. A catalog written with `--total-budget` never has more cells than that, and no scene or usable ground is dropped to fit it.
+12. A scene is said to meet its target just if its listing does, and it misses only if its listing with no target would miss too.
 
 ## Other rules
 - The grid is of longitude and latitude, with GeoJSON in and JSON Lines out.
@@ -41,3 +43,7 @@ There are none.
 - A cell isn't split just to find full cells in it, so some of a budget may go unused.
 - Areas are measured on a sphere, and are within 1% of the WGS 84 ellipsoid's.
 - An id that's a number is written as a string, so 7 and "7" are the same id.
+- A listing meets its target if its overstatement, as written with two decimal places, is at most the target. It has the fewest cells that do, and with that many, the least false area. A scene that misses is listed as it would be with no target.
+- A null overstatement meets any target. So a scene whose only ground is too thin to have a measurable area meets its target with one cell.
+- A target goes by its exact value, so 12.340 and 1e2 are accepted, and 12.340000000000001 and "12" aren't.
+- The shared target is the lowest `--target` at which the catalog fits `--total-budget`, and no lower than a `--target` that's given. It's reported even if no scene uses it, as in an empty catalog.
