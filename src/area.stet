@@ -18,6 +18,20 @@ pub fn weight(cell: Cell) -> Int {
   (scaled_sine(cell.north()) - scaled_sine(cell.south)) << (grid.finest_level - cell.level)
 }
 
+// Returns the cell's area in proportion to a scene's usable area, which weighs `usable_weight`.
+// Unlike `weight`, this is as precise as a float, even for a tiny cell beside a pole, but quarters
+// only add up to within rounding.
+pub fn relative_weight(cell: Cell, usable_km2: F64) -> Int {
+  ratio = min(of_cell(cell) / usable_km2, max_ratio)
+  (ratio * F64(usable_weight)).round().to_int() else panic("the scene has a usable area")
+}
+
+pub const usable_weight = 1 << 52
+
+// No target allows a cell that's this many times the usable area, so larger ones can weigh the
+// same.
+pub const max_ratio = 128.0
+
 fn scaled_sine(latitude: Coordinate) -> Int {
   (sine(latitude) * F64(1 << 37)).round().to_int() else panic("a sine is between -1 and 1")
 }

@@ -20,24 +20,49 @@ const lookahead = 16
 const extra_budget = 128
 
 pub fn cells_to_split(root: Patch, budget: Budget, max_level: Level) -> Set<Cell> {
-  var search = Search { budget, max_level }
+  var search = Search { budget, max_level, weigh: area.weight }
   search.add(root, budget - 1)
   while search.cell_count / lookahead - extra_budget < budget {
     search.explore(max(budget, 2 * search.cell_count))
     splits = search.best_splits()
-    if not search.queue.unordered().any(left => splits.has(left.patch.cell)) { return splits }
+    if search.has_explored(splits) { return splits }
   }
 
   search.queue.clear()
   search.best_splits()
 }
 
+// Returns the splits with the fewest cells that list at most `ratio` times the usable area, and
+// with that many, the least area. It's none if it finds no such splits within the budget.
+pub fn fewest_splits(root: Patch, budget: Budget, max_level: Level, ratio: F64) -> Set<Cell>? {
+  require 1 <= ratio < area.max_ratio
+
+  allowed = (ratio * F64(area.usable_weight)).floor().to_int() else panic("the ratio is small")
+  var search = Search { budget, max_level, weigh: area.relative_weight(_, root.usable_km2()) }
+  search.add(root, budget - 1)
+  while search.weight > allowed and search.cell_count < budget and not search.queue.is_empty() {
+    search.explore(search.cell_count + 1)
+  }
+
+  // No plan needs more cells than that took, so the rest of a generous budget costs no time.
+  search.budget = min(budget, search.cell_count)
+  limit = (search.budget + extra_budget) * lookahead
+  loop {
+    search.explore(min(2 * search.cell_count, limit))
+    if search.cell_count >= limit { search.queue.clear() }
+    splits = try search.fewest_splits(allowed)
+    if search.has_explored(splits) { return splits }
+  }
+}
+
 type Search {
   budget: Budget,
   max_level: Level,
+  weigh: fn(Cell) -> Int,
   nodes: List<Node> = [],
   queue: Heap<Unexplored> = Heap(),
   cell_count: Int = 0,  // how many cells there would be, with every explored split
+  weight: i128 = 0,     // what those cells would weigh together
 }
 
 // The parts are positions in the list of nodes, and come after the node itself.
@@ -53,9 +78,10 @@ type Unexplored { node: Size, patch: Patch, waste: Int, spare: Int }
 fn is_more_wasteful(a: Unexplored, b: Unexplored) -> Bool { a.waste > b.waste }
 
 fn Search.add(edit self, take patch: Patch, spare: Int) {
-  (node, weight) = (@nodes.size, area.weight(patch.cell))
+  (node, weight) = (@nodes.size, @weigh(patch.cell))
   @nodes.push(Node { cell: patch.cell, weight })
   @cell_count += 1
+  @weight += weight
   if spare <= 0 or patch.cell.level >= @max_level or patch.is_full() { return }
 
   // Rounding can put the share a hair outside 0 to 1.
@@ -70,6 +96,7 @@ fn Search.explore(edit self, cell_count: Int) {
     parts = worst.patch.parts(@max_level)
     spare = worst.spare - (parts.size - 1)
     @cell_count -= 1
+    @weight -= @nodes[worst.node].weight
     for part in take parts {
       position = @nodes.size
       @nodes[worst.node].parts.push(position)
@@ -78,7 +105,21 @@ fn Search.explore(edit self, cell_count: Int) {
   }
 }
 
+fn Search.has_explored(self, splits: Set<Cell>) -> Bool {
+  not @queue.unordered().any(left => splits.has(left.patch.cell))
+}
+
 fn Search.best_splits(edit self) -> Set<Cell> {
+  @find_least_weights()
+  @splits_for(@nodes[0].least.size - 1)
+}
+
+fn Search.fewest_splits(edit self, allowed: Int) -> Set<Cell>? {
+  @find_least_weights()
+  @splits_for(try @nodes[0].least.find_where(weight => weight <= allowed))
+}
+
+fn Search.find_least_weights(edit self) {
   for edit node in @nodes { node.least = [node.weight] }
   for left in @queue.unordered() {
     edit node = @nodes[left.node]
@@ -89,9 +130,11 @@ fn Search.best_splits(edit self) -> Set<Cell> {
     if @nodes[at].parts.is_empty() { continue }
     @nodes[at].least = least_weights(@nodes, @nodes[at], @budget)
   }
+}
 
+fn Search.splits_for(self, spare: Int) -> Set<Cell> {
   var splits = Set<Cell>()
-  spend(@nodes, @nodes[0], @nodes[0].least.size - 1, edit splits)
+  spend(@nodes, @nodes[0], spare, edit splits)
   splits
 }
 
@@ -100,6 +143,9 @@ fn least_weights(nodes: [Node], node: Node, budget: Budget) -> Weights {
   var least = List.filled(node.parts.size - 1, node.weight)
   least.extend(running_weights(nodes, node, budget)[node.parts.size])
   least.truncate(budget)
+
+  // With relative weights, the parts can weigh more than the whole.
+  for edit weight in least { weight = min(weight, node.weight) }
   least
 }
 
