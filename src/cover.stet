@@ -4,12 +4,13 @@ import ./footprint { Edge, are_closed, has_ground, is_clear, is_usable }
 import ./grid { Cell, Level, Point }
 import ./patch { Patch, any_covers, are_apart }
 import ./plan { Budget }
+import ./target { Target, area_ratio, is_met, rounding }
 
 pub data Listed { cell: Cell, is_full: Bool }
 pub data Cover { cells: List<Listed>, usable_km2: F64 }
 
 // A scene with no usable ground has no cells.
-pub fn Cover.of(edges: [Edge], budget: Budget, max_level: Level) -> Cover {
+pub fn Cover.of(edges: [Edge], budget: Budget, max_level: Level, target: Target? = none) -> Cover {
   proved require are_closed(edges)
 
   // Every usable point on the map is in one of the cells.
@@ -52,8 +53,46 @@ pub fn Cover.of(edges: [Edge], budget: Budget, max_level: Level) -> Cover {
   }
 
   root = Patch.whole(edges).tightened(max_level) else return Cover { cells: [], usable_km2: 0 }
+  if target is some(goal) and Cover.meeting(goal, root, budget, max_level) is some(cover) {
+    return cover
+  }
+
+  Cover.after(plan.cells_to_split(root, budget, max_level), root, budget, max_level)
+}
+
+// A scene that misses its target has the cells that it would have with no target, which miss too.
+pub proof fn a_miss_is_listed_plainly(
+  edges: [Edge],
+  budget: Budget,
+  max_level: Level,
+  goal: Target,
+) {
+  require are_closed(edges)
+  claim Cover.of(edges, budget, max_level, goal).areas().meets(goal)
+    or identical(Cover.of(edges, budget, max_level, goal), Cover.of(edges, budget, max_level))
+}
+
+// Returns the fewest cells that meet the target, if any are found.
+fn Cover.meeting(goal: Target, root: Patch, budget: Budget, max_level: Level) -> Cover? {
+  proved require root.cell.level <= max_level and root.has_ground()
+
+  unsplit = Cover.after(Set(), root, budget, max_level)
+  if unsplit.areas().meets(goal) { return unsplit }
+
+  // An overstatement such as 40.625% may be written either way, so only the cover itself can tell.
+  for leeway in [1 + rounding, 1 - rounding] {
+    splits = try plan.fewest_splits(root, budget, max_level, area_ratio(goal) * leeway)
+    cover = Cover.after(splits, root, budget, max_level)
+    if cover.areas().meets(goal) { return cover }
+  }
+
+  none
+}
+
+fn Cover.after(splits: Set<Cell>, take root: Patch, budget: Budget, max_level: Level) -> Cover {
+  proved require root.cell.level <= max_level and root.has_ground()
+
   usable_km2 = root.usable_km2()
-  splits = plan.cells_to_split(root, budget, max_level)
   cells = refined(root, splits, budget, max_level)
     .map(patch => Listed { cell: patch.cell, is_full: patch.is_full() })
   Cover { cells, usable_km2 }
@@ -130,3 +169,5 @@ pub fn Areas.false_coverage(self) -> F64 { max(@listed - @usable, 0) }
 pub fn Areas.overstatement(self) -> F64? {
   if @usable > 0 { 100 * @false_coverage() / @usable } else { none }
 }
+
+pub fn Areas.meets(self, goal: Target) -> Bool { is_met(goal, @overstatement()) }

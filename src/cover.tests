@@ -1,6 +1,7 @@
 import ./footprint { Polygon }
 import ./sketches { Sketch, box, is_in_cell }
 import ./sweep
+import ./target { Hundredths }
 
 type TestBudget = Int where 1 <= it <= 200
 
@@ -98,4 +99,45 @@ test "with the recommended margin, a cloud that was clipped to the outline leave
   cloud = sketches.polygon(clipped.map(((x, y)) => (F64(x) / 1e6, F64(y) / 1e6)))
   edges = footprint.edges_of([outline], [cloud], grid.from_degrees(0.000002))
   expect Cover.of(edges, 64, 24).cells.is_empty()
+}
+
+fn Cover.written(self) -> Hundredths {
+  Hundredths.read((@areas().overstatement() else 0).to_fixed(2)) else panic("it's no sliver")
+}
+
+// Takes what a budget reaches with no target as the target, and then a hundredth less.
+fn expect_agrees_with_budgets(edges: [Edge], budget: Budget, limit: Budget, max_level: Level) {
+  reached = Cover.of(edges, budget, max_level).written()
+  for percent in [reached, reached - 0.01] {
+    goal = Target.of(percent) else continue
+    cover = Cover.of(edges, limit, max_level, goal)
+    count = cover.cells.size
+    if cover.written() > goal {
+      expect cover == Cover.of(edges, limit, max_level)
+    } else if count > 1 {
+      expect cover.areas().listed <= Cover.of(edges, count, max_level).areas().listed * (1 + 1e-13)
+      expect Cover.of(edges, count - 1, max_level).written() > goal
+    }
+  }
+}
+
+test "a target gets the least budget that meets it, or else the cover with no target" (
+  sketch: Sketch,
+  budget: TestBudget,
+  limit: TestBudget,
+) {
+  expect_agrees_with_budgets(sketch.edges(), budget, limit, each(11, 24))
+}
+
+// One cell overstates these by exactly 40.625%.
+test "an overstatement that's halfway between two hundredths is judged as it's written" {
+  (side, row) = (45 / F64(1 << each(0..6)), F64(each(-2..2)))
+  edges = footprint.edges_of([box(0, row * side, side * 32 / 45, (row + 1) * side)], [])
+  expect_agrees_with_budgets(edges, 1, Int.max_value(), 24)
+}
+
+test "ground that has no area meets any target with one cell" {
+  edges = footprint.edges_of([box(1, 89.999999999, 2, 90)], [])
+  cover = Cover.of(edges, 64, 24, 0)
+  expect cover.cells.size == 1 and cover.areas().overstatement() is none
 }
