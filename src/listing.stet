@@ -6,6 +6,7 @@ import ./grid { Cell, Level, Point, key_holds }
 import ./margin { Margin }
 import ./plan { Budget }
 import ./scene { Scene }
+import ./target { Target, Verdict }
 
 part proofs/listing
 
@@ -14,6 +15,7 @@ pub data Listing {
   full_cells: List<Text>,
   partial_cells: List<Text>,
   areas: Areas,
+  verdict: Verdict?,
   line: Text,
 }
 
@@ -23,6 +25,7 @@ pub fn Listing.of(
   default_budget: Budget,
   max_level: Level,
   cloud_margin: Margin,
+  default_target: Target?,
 ) -> Listing {
   spec edges = footprint.edges_of(scene.outline, scene.clouds, cloud_margin)
 
@@ -79,17 +82,29 @@ pub fn Listing.of(
   // A scene's own budget comes before the command line's.
   claim result.full_cells.size + result.partial_cells.size <= (scene.budget else default_budget)
 
-  // The line has those two lists, under the scene's id.
+  // So does its own target, which it's said to meet just if it does.
+  claim result.verdict?.target == (scene.target else default_target)
+  claim if result.verdict is some(verdict) { verdict.is_met == result.areas.meets(verdict.target) }
+
+  // The line has those two lists and that verdict, under the scene's id.
   claim any written: Line {
     result.line == written.text()
       and written.id == scene.id
       and written.full_cells == result.full_cells
       and written.partial_cells == result.partial_cells
+      and (written.meets_target else none) == result.verdict?.is_met
   }
 
   budget = scene.budget else default_budget
-  cover = Cover.of(footprint.edges_of(scene.outline, scene.clouds, cloud_margin), budget, max_level)
+  target = scene.target else default_target
+  cover = Cover.of(
+    footprint.edges_of(scene.outline, scene.clouds, cloud_margin),
+    budget,
+    max_level,
+    target,
+  )
   areas = cover.areas()
+  verdict = target.map(goal => Verdict { target: goal, is_met: areas.meets(goal) })
   line = Line {
     id: scene.id,
     cell_budget: budget,
@@ -99,6 +114,8 @@ pub fn Listing.of(
     listed_km2: rounded(areas.listed, places: 6),
     false_km2: rounded(areas.false_coverage(), places: 6),
     overstatement_percent: areas.overstatement().map(percent => rounded(percent, places: 2)),
+    target_percent: verdict.map(it => some(F64(it.target))),
+    meets_target: verdict.map(it => some(it.is_met)),
     properties: scene.other_properties,
   }
 
@@ -109,6 +126,7 @@ pub fn Listing.of(
     full_cells: line.full_cells,
     partial_cells: line.partial_cells,
     areas,
+    verdict,
     line: text,
   }
 }
@@ -128,6 +146,8 @@ data Line {
   listed_km2: F64,
   false_km2: F64,
   overstatement_percent: F64?,
+  target_percent: F64??,  // These two are left out if they're none, where a `T?` would be null.
+  meets_target: Bool??,
   properties: Map<Text, json.RawJson>,
 }
 

@@ -1,4 +1,5 @@
 // footprints CATALOG --out FILE [--budget N] [--max-level N] [--cloud-margin DEGREES]
+//   [--target PERCENT]
 import cli
 import io
 import system
@@ -9,6 +10,7 @@ import ./margin { Margin }
 import ./output
 import ./plan { Budget }
 import ./report { Report }
+import ./target { Target }
 
 // The only way that a file changes is by a save, which is all or nothing.
 claim never uses files except [files.read, io.save_with]
@@ -16,11 +18,14 @@ claim never uses files except [files.read, io.save_with]
 // No file is saved until it has been found fit to replace.
 claim before io.save_with(path, _, _) { output.check_replaceable(path) returned _ }
 
-// Every scene is listed with the budget, the level and the margin that were read from the command
-// line.
-claim before Listing.of(_, budget, max_level, margin) {
+// Every scene is listed with the budget, the level, the margin and the target that were read from
+// the command line.
+claim before Listing.of(_, budget, max_level, margin, target) {
   any cli.read<Options>(_, _, _, _, _) returned options {
-    budget == options.budget and max_level == options.max_level and margin == options.margin()
+    budget == options.budget
+      and max_level == options.max_level
+      and margin == options.margin()
+      and target == options.target
   }
 }
 
@@ -31,6 +36,7 @@ data Options {
   budget: Budget = 64,  // the most cells for a scene that has no cell_budget property
   max_level: Level = grid.finest_level,  // the level of the smallest cells to use
   cloud_margin: Degrees = 0,  // also count the ground this near to a cloud's edges as unusable
+  target: Target?,  // use the fewest cells that overstate a scene by no more than this
 }
 
 type Degrees = F64 where 0 <= it <= 1, "must be a number from 0 to 1"
@@ -41,7 +47,8 @@ Options is cli.Cli {
   catalog as "CATALOG",
   out as "-o --out",
   budget as "-b --budget",
-  cloud_margin as "--cloud-margin DEGREES"
+  cloud_margin as "--cloud-margin DEGREES",
+  target as "--target PERCENT"
 }
 
 type Refusal = output_is_input | mistakes(Int)
@@ -78,7 +85,8 @@ fn convert(options: Options) -> Report {
 
       // After a mistake, the rest is only read for more of them.
       :scene(scene) => if mistake_count == 0 {
-        listing = Listing.of(scene, options.budget, options.max_level, options.margin())
+        listing =
+          Listing.of(scene, options.budget, options.max_level, options.margin(), options.target)
         add(listing.line)
         report.add(listing)
       }

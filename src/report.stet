@@ -9,6 +9,9 @@ pub type Report {
   full_count: Int = 0,
   partial_count: Int = 0,
   areas: Areas = Areas {},
+  misses: Text = "",
+  target_count: Int = 0,
+  met_count: Int = 0,
 }
 
 pub fn Report.new() -> Report { Report {} }
@@ -20,13 +23,18 @@ pub fn Report.add(edit self, listing: Listing) {
   @full_count += listing.full_cells.size
   @partial_count += listing.partial_cells.size
   @areas = @areas.plus(listing.areas)
+
+  verdict = listing.verdict else return
+  @target_count += 1
+  if verdict.is_met { @met_count += 1 } else { @misses.add("missed {verdict.target}%: {name}\n") }
 }
 
 pub fn Report.text(self) -> Text {
   header = aligned(["full", "partial", "usable km2", "false km2", "overstated"], "scene")
   total =
     row(@full_count, @partial_count, @areas, "total of {@scene_count.with_noun("scene", "scenes")}")
-  header + @rows + total
+  tally = if @target_count > 0 { "targets met: {@met_count} of {@target_count}\n" } else { "" }
+  header + @rows + total + @misses + tally
 }
 
 fn row(full_count: Int, partial_count: Int, areas: Areas, name: Str) -> Text {

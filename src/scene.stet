@@ -3,12 +3,14 @@ import json
 import ./footprint { Polygon }
 import ./grid { Coordinate, Point }
 import ./plan { Budget }
+import ./target { Hundredths, Target, loosest }
 
 pub data Scene {
   id: Text,
   outline: List<Polygon>,
   clouds: List<Polygon>,
   budget: Budget?,
+  target: Target?,
   other_properties: Map<Text, json.RawJson>,
 }
 
@@ -22,6 +24,7 @@ pub fn Scene.read(feature: json.Node) -> Scene {
     outline: read_geometry(feature.at("geometry")),
     clouds: if clouds.has_value() { read_geometry(clouds) } else { [] },
     budget: properties.at("cell_budget").opt_int(min: 1),
+    target: read_target(properties.at("target_percent")),
     other_properties: read_others(properties),
   }
 }
@@ -31,12 +34,22 @@ fn read_id(id: json.Node) -> Text {
   id.text(min: 1)
 }
 
+fn read_target(percent: json.Node) -> Target? {
+  if not percent.has_value() { return none }
+
+  // `decimal` would take a long number in quotes.
+  if percent.value() is not :number(_) { fail percent.error("must be a number") }
+  Hundredths.units(percent.decimal(min: 0, max: loosest.units, places: 2))
+}
+
 fn read_others(properties: json.Node) -> Map<Text, json.RawJson> {
   var others = Map<Text, json.RawJson>()
   if not properties.has_value() { return others }
 
   for member in properties.entries() {
-    if member.name is not "clouds" | "cell_budget" { others[member.name] = member.value.raw() }
+    if member.name is not "clouds" | "cell_budget" | "target_percent" {
+      others[member.name] = member.value.raw()
+    }
   }
 
   others

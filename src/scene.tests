@@ -52,6 +52,30 @@ test "a mistake is reported with its place" {
   expect problem(`"properties":`, `"properties": [], "x":`) == "properties: must be an object"
 }
 
+test "a target is a number from 0 to 10000 in whole hundredths, and isn't passed on" {
+  for (text, hundredths) in [("0", 0), ("0.07", 7), ("12.340", 1234), ("1e4", 1_000_000)] {
+    scene = parsed(sample.replace(`"gsd": 0.70`, `"target_percent": ` + text))
+    expect scene.target?.units == hundredths and scene.other_properties.is_empty()
+  }
+
+  absent = parsed(sample.replace(`"gsd": 0.70`, `"target_percent": null`))
+  expect absent.target is none and absent.other_properties.is_empty()
+
+  for wrong in [
+    "-0.01",
+    "10000.01",
+    "12.345",
+    "1e999",
+    `"12"`,
+    `"12.0000000000000000"`,
+    "true",
+    "[]",
+  ] {
+    expect problem(`"gsd": 0.70`, `"target_percent": ` + wrong)
+      .starts_with("properties.target_percent: must be a number")
+  }
+}
+
 // These are in billionths of a degree.
 type West = Int where -360_000_000_000 <= it <= 0
 type East = Int where 0 <= it <= 360_000_000_000

@@ -17,3 +17,5 @@ pub const rounding = 1e-11
 
 // Returns the ratio of listed to usable area at which the written overstatement passes the target.
 pub fn area_ratio(target: Target) -> F64 { 1 + (F64(target) + 0.005) / 100 }
+
+pub data Verdict { target: Target, is_met: Bool }
