@@ -57,7 +57,7 @@ pub fn Sketch.point_at(self, spot: Spot) -> Point {
   Point { x: if x > half_turn { x - full_turn } else { x }, y }
 }
 
-fn Sketch.outlines(self) -> List<Shape> {
+pub fn Sketch.outlines(self) -> List<Shape> {
   if @more_outline is some(more) { [@outline, more] } else { [@outline] }
 }
 
@@ -65,7 +65,7 @@ fn Sketch.ring(self, pegs: [(Peg, Peg)]) -> List<Point> {
   pegs.map(((x, y)) => @point_at(Spot { x: x * 1000, y: y * 1000 }))
 }
 
-fn Sketch.polygons(self, shapes: [Shape]) -> List<Polygon> {
+pub fn Sketch.polygons(self, shapes: [Shape]) -> List<Polygon> {
   shapes.map(shape => Polygon { rings: [@ring(shape.outer)] + shape.holes.map(h => @ring(h)) })
 }
 

@@ -1,0 +1,95 @@
+// Finds the lowest target at which a whole catalog fits one budget.
+//
+// A lower target takes at least as many cells, so this closes in on it by trying targets. It starts
+// from the loosest, since one that's far too low could use up every scene's own budget.
+import ./cover { Areas, Cover }
+import ./footprint
+import ./grid { Level }
+import ./margin { Margin }
+import ./plan { Budget }
+import ./scene { Scene }
+import ./target { Hundredths, Target, loosest, rounding }
+
+// The scenes, and the options that they're listed with.
+pub data Archive { scenes: [Scene], budget: Budget, max_level: Level, margin: Margin }
+
+pub data TooSmall { needed: Int }
+
+pub fn Archive.shared_target(self, total: Budget, lowest: Target) -> Target {
+  claim if succeeds { result >= lowest }
+
+  var fitting = @tally(loosest, none)
+  if fitting.cell_count() > total { fail TooSmall { needed: fitting.cell_count() } }
+
+  // The answer is from `low` to the fitting target.
+  var low: Hundredths = lowest, latest = fitting.trial(), previous: Trial? = none
+  while low < fitting.target {
+    invariant lowest <= low <= fitting.target
+
+    guess = if previous is some(earlier) { estimate(earlier, latest, total) } else { 0 }
+    tally = @tally(next_target(max(guess, F64(lowest.units)), low, fitting.target), fitting)
+    previous = replace(edit latest, tally.trial())
+    if latest.cell_count <= total { fitting = tally } else { low = tally.target + 0.01 }
+  }
+
+  fitting.target
+}
+
+// How each scene comes out at one shared target.
+data Tally { target: Target, outcomes: List<Outcome> }
+data Outcome { cell_count: Int, areas: Areas }
+data Trial { target: Target, cell_count: Int }
+
+fn Tally.cell_count(self) -> Int { @outcomes.sum(outcome => outcome.cell_count) }
+fn Tally.trial(self) -> Trial { Trial { target: @target, cell_count: @cell_count() } }
+
+// Covers only the scenes that may have changed since a tally at a looser target.
+fn Archive.tally(self, target: Target, looser: read Tally?) -> Tally {
+  claim result.target == target
+
+  outcomes = List.filled_by(@scenes.size, at => {
+    scene = @scenes[at]
+    if looser is some(known) {
+      outcome = known.outcomes[at]
+      if scene.target is not none or outcome.lasts(from: known.target, down_to: target) {
+        return outcome
+      }
+    }
+
+    edges = footprint.edges_of(scene.outline, scene.clouds, @margin)
+    cover = Cover.of(edges, scene.budget else @budget, @max_level, scene.target else target)
+    Outcome { cell_count: cover.cells.size, areas: cover.areas() }
+  })
+
+  Tally { target, outcomes }
+}
+
+// A miss stays a miss. The fewest cells for one target are also the fewest for a lower one that
+// they meet, unless it's so close that rounding decides.
+fn Outcome.lasts(self, from: Target, down_to: Target) -> Bool {
+  not @areas.meets(from)
+    or Areas { ..@areas, listed: @areas.listed * (1 + 2 * rounding) }.meets(down_to)
+}
+
+// A trial is never more than this many times lower than a target that fits, which limits what a bad
+// guess can cost.
+const max_drop = 8
+
+// Follows the guess, or halves the range if it's outside that. A poor one only takes longer.
+fn next_target(guess: F64, low: Hundredths, fitting: Target) -> Target {
+  require 0 <= low < fitting
+  claim low <= result < fitting
+
+  units = guess.ceil().to_int(low.units, fitting.units) else ((low.units + fitting.units) / 2)
+  Hundredths.units(units.clamp(fitting.units / max_drop, fitting.units - 1))
+}
+
+// Guesses, in hundredths, where the count passes the total. Halving a target about doubles the
+// cells, so this follows a straight line through the targets' reciprocals.
+fn estimate(earlier: Trial, latest: Trial, total: Budget) -> F64 {
+  (from, to) = (F64(earlier.target.units), F64(latest.target.units))
+  if earlier.cell_count == latest.cell_count { return to + 2 * (to - from) }
+
+  steps = (F64(total - latest.cell_count) + 0.5) / F64(latest.cell_count - earlier.cell_count)
+  1 / (1 / to + steps * (1 / to - 1 / from))
+}

@@ -1,0 +1,70 @@
+import ./listing { Listing }
+import ./sketches { Sketch, box }
+
+type SmallBudget = Int where 1 <= it <= 40
+data Drawn { sketch: Sketch, budget: SmallBudget?, hundredths: u16? }
+type Catalog = List<Drawn> where it.size <= 4
+
+fn Drawn.scene(self) -> Scene {
+  Scene {
+    ..scene_of(@sketch.polygons(@sketch.outlines())),
+    clouds: @sketch.polygons(@sketch.clouds),
+    budget: @budget,
+    target: if @hundredths is some(units) { Hundredths.units(units) } else { none },
+  }
+}
+
+fn scene_of(outline: [footprint.Polygon]) -> Scene {
+  Scene { id: "a", outline, clouds: [], budget: none, target: none, other_properties: Map() }
+}
+
+// Counts the keys that a run with this `--target` writes.
+fn Archive.cells_at(self, target: Target) -> Int {
+  @scenes.sum(scene => {
+    listing = Listing.of(scene, @budget, @max_level, @margin, target)
+    listing.full_cells.size + listing.partial_cells.size
+  })
+}
+
+fn expect_lowest(archive: Archive, total: Budget, lowest: Target) {
+  found = archive.shared_target(total, lowest) catch e {
+    expect e.needed == archive.cells_at(10_000) and e.needed > total
+    return
+  }
+
+  expect archive.cells_at(found) <= total
+  if found > lowest {
+    expect archive.cells_at(found - 0.01) > total and archive.cells_at(lowest) > total
+  }
+
+  backward = archive.scenes.reversed()
+  expect Archive { ..archive, scenes: backward }.shared_target(total, lowest) == found
+}
+
+test "a catalog fits at its shared target, and not below it, in either order" (
+  catalog: Catalog,
+  budget: SmallBudget,
+  share: SmallBudget,
+  lowest: u8,
+) {
+  scenes = catalog.map(drawn => drawn.scene())
+  (max_level, margin) = each((24, 0), (11, grid.degree / 50))
+  archive = Archive { scenes, budget, max_level, margin }
+  expect_lowest(archive, 1 + share * scenes.size / 2, Hundredths.units(10 * Int(lowest)))
+}
+
+test "the same goes for tiny scenes, and for overstatements halfway between two hundredths" {
+  (y, size) = (each(0.0, -33.75, 78.75, 89.9), each(0.0001, 0.003))
+  tiny = sketches.polygon([(1, y), (1 + size, y + size / 3), (1 + size / 4, y + size)])
+  scenes = [scene_of([each(tiny, box(0, y - 1.40625, 1, y))])]
+  for total in 1..=12 {
+    expect_lowest(Archive { scenes, budget: 20, max_level: 24, margin: 0 }, total, 0)
+  }
+}
+
+test "a total that's small is found quickly, however generous a scene's budget" {
+  scenes = [scene_of([box(1, 1, 2.1, 2.3)])]
+  archive = Archive { scenes, budget: Int.max_value(), max_level: 24, margin: 0 }
+  found = archive.shared_target(100, 0)
+  expect archive.cells_at(found) <= 100 < archive.cells_at(found - 0.01)
+}
