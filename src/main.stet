@@ -1,5 +1,5 @@
 // footprints CATALOG --out FILE [--budget N] [--max-level N] [--cloud-margin DEGREES]
-//   [--target PERCENT]
+//   [--target PERCENT] [--total-budget N]
 import cli
 import io
 import system
@@ -10,7 +10,9 @@ import ./margin { Margin }
 import ./output
 import ./plan { Budget }
 import ./report { Report }
+import ./scene { Scene }
 import ./target { Target }
+import ./total_budget { Archive, TooSmall }
 
 // The only way that a file changes is by a save, which is all or nothing.
 claim never uses files except [files.read, io.save_with]
@@ -19,13 +21,19 @@ claim never uses files except [files.read, io.save_with]
 claim before io.save_with(path, _, _) { output.check_replaceable(path) returned _ }
 
 // Every scene is listed with the budget, the level, the margin and the target that were read from
-// the command line.
+// the command line. With a total budget, the target is the one that was found for it.
 claim before Listing.of(_, budget, max_level, margin, target) {
   any cli.read<Options>(_, _, _, _, _) returned options {
     budget == options.budget
       and max_level == options.max_level
       and margin == options.margin()
-      and target == options.target
+      and if options.total_budget is some(total) {
+        any Archive.shared_target(_, given, lowest) returned found {
+          target == found and given == total and lowest == (options.target else 0)
+        }
+      } else {
+        target == options.target
+      }
   }
 }
 
@@ -37,6 +45,7 @@ data Options {
   max_level: Level = grid.finest_level,  // the level of the smallest cells to use
   cloud_margin: Degrees = 0,  // also count the ground this near to a cloud's edges as unusable
   target: Target?,  // use the fewest cells that overstate a scene by no more than this
+  total_budget: Budget?,  // use the lowest target at which the catalog has at most this many cells
 }
 
 type Degrees = F64 where 0 <= it <= 1, "must be a number from 0 to 1"
@@ -68,31 +77,62 @@ fn open_catalog(options: Options) -> io.Reader {
   redirected.into_reader()
 }
 
+// Reports every mistake, and then fails if there were any.
+fn each_scene<E>(take input: io.Reader, handle: fn(Scene) fails E) {
+  var mistake_count = 0
+  catalog.each_entry(input, entry => match entry {
+    :mistake(message) => {
+      Log.line("footprints: {system.unquoted_line(message)}")
+      mistake_count += 1
+    }
+
+    // After a mistake, the rest is only read for more of them.
+    :scene(scene) => if mistake_count == 0 { handle(scene) }
+  })
+
+  if mistake_count > 0 { fail Refusal.mistakes(mistake_count) }
+}
+
+// Returns the shared target, if there's a total budget. Only then are the scenes kept in memory.
+fn each_listing(
+  take input: io.Reader,
+  options: Options,
+  handle: fn(Listing) fails io.Error,
+) -> Target? {
+  (budget, max_level, margin) = (options.budget, options.max_level, options.margin())
+  total = options.total_budget else {
+    each_scene(input, scene => handle(Listing.of(scene, budget, max_level, margin, options.target)))
+    return none
+  }
+
+  var scenes = List<Scene>(), cell_count = 0
+  each_scene(input, scene => scenes.push(scene))
+  target = Archive { scenes, budget, max_level, margin }.shared_target(total, options.target else 0)
+  for scene in scenes {
+    listing = Listing.of(scene, budget, max_level, margin, target)
+    cell_count += listing.full_cells.size + listing.partial_cells.size
+    if cell_count > total { panic("the catalog fits at its shared target") }
+    handle(listing)
+  }
+
+  target
+}
+
 // Saves every scene's listing, or leaves the output as it was.
 fn convert(options: Options) -> Report {
   var unread: io.Reader? = open_catalog(options)
   out = options.out.path()
   output.check_replaceable(out)
 
-  var report = Report(), mistake_count = 0
+  var report = Report()
   io.save_with(out, add => {
     input = unread.take() else panic("a save fills its file just once")
-    catalog.each_entry(input, entry => match entry {
-      :mistake(message) => {
-        Log.line("footprints: {system.unquoted_line(message)}")
-        mistake_count += 1
-      }
-
-      // After a mistake, the rest is only read for more of them.
-      :scene(scene) => if mistake_count == 0 {
-        listing =
-          Listing.of(scene, options.budget, options.max_level, options.margin(), options.target)
-        add(listing.line)
-        report.add(listing)
-      }
+    shared_target = each_listing(input, options, listing => {
+      add(listing.line)
+      report.add(listing)
     })
 
-    if mistake_count > 0 { fail Refusal.mistakes(mistake_count) }
+    report.shared_target = shared_target
 
     // An archive may have been saved there since, as by a `tee` that feeds this run.
     output.check_replaceable(out)
@@ -109,6 +149,10 @@ fn main() -> u8 {
         io.report(1, "footprints: nothing was written; mistakes in the catalog: {count}")
       Refusal(:output_is_input) =>
         io.report(2, "footprints: --out is the catalog that's being read")
+      TooSmall(total) => io.report(
+        2,
+        "footprints: nothing was written; --total-budget must be at least {total.needed}",
+      )
       output.Refusal(:not_cells) =>
         io.report(2, "footprints: --out isn't empty or a catalog of cells, so it wasn't replaced")
       output.Refusal(:unreadable(error)) =>

@@ -183,10 +183,13 @@ fn feature(id: Str, outline: [Str], clouds: [Str]) -> Text {
 }
 
 // Expects the report, and a new catalog that agrees with it.
-fn expect_report(options: Str, scenes: [Text], report: Str) {
+fn expect_report(options: Str, scenes: [Text], report: Str, source: Str = "in") {
   with_tool(() => {
     write_file("in", scenes.join("\n"))
-    expect run_command("in --out out {options}") == CommandResult { stdout: report }
+    expect run_command(
+      "{source} --out out {options}",
+      input: if source == "-" { scenes.join("\n") } else { "" },
+    ) == CommandResult { stdout: report }
 
     written = read_file("out") else panic("it was written")
     expect written.lines().size == scenes.size
@@ -421,4 +424,104 @@ test "a target is a number from 0 to 10000 in whole hundredths" with scenarios {
       expect result.stderr.contains("--target") and read_file("new") is none
     }
   )
+}
+
+test "a total budget is shared over a catalog that comes through a pipe" with scenarios {
+  report = """
+        full  partial     usable km2      false km2  overstated  scene
+           0       13       2102.145       1486.311      70.70%  pampa
+           0       18       1289.424        938.379      72.78%  salta
+           1       13       1497.494       1017.315      67.93%  fiji
+           0        0          0.000          0.000           -  overcast
+           1       44       4889.063       3442.005      70.40%  total of 4 scenes
+    shared target: 72.78%
+    targets met: 4 of 4
+
+    """
+  scenes = [pampa(), salta(), taveuni(), all_cloud()]
+  expect_report("--max-level 14 --total-budget 45", scenes, report, source: "-")
+}
+
+test "scenes keep their own targets and budgets, and twins are listed alike" with scenarios {
+  scenes = [
+    pampa(),
+    pampa("twin"),
+    having(`"target_percent":60`, salta()),
+    having(`"cell_budget":2`, taveuni()),
+  ]
+  report = """
+        full  partial     usable km2      false km2  overstated  scene
+           0       13       2102.145       1486.311      70.70%  pampa
+           0       13       2102.145       1486.311      70.70%  twin
+           0       22       1289.424        765.075      59.33%  salta
+           0        2       1497.494    2988652.414  199576.97%  fiji
+           0       50       6991.208    2992390.110   42802.19%  total of 4 scenes
+    shared target: 70.70%
+    missed 70.70%: fiji
+    targets met: 3 of 4
+
+    """
+  expect_report("--max-level 14 --total-budget 51 --target 10", scenes, report)
+}
+
+test "the shared target goes no lower than --target" with scenarios {
+  report = """
+        full  partial     usable km2      false km2  overstated  scene
+           0       13       2102.145       1486.311      70.70%  pampa
+           0       18       1289.424        938.379      72.78%  salta
+           1       13       1497.494       1017.315      67.93%  fiji
+           1       44       4889.063       3442.005      70.40%  total of 3 scenes
+    shared target: 75.00%
+    targets met: 3 of 3
+
+    """
+  scenes = [pampa(), salta(), taveuni()]
+  expect_report("--max-level 14 --total-budget 1000 --target 75", scenes, report)
+}
+
+test "a total that's too small is refused, with the least that would do" with scenarios {
+  input = [pampa(), having(`"target_percent":60`, salta()), taveuni(), all_cloud()].join("\n")
+  stderr = "footprints: nothing was written; --total-budget must be at least 28\n"
+  with_tool(() => {
+    write_file("in", input)
+    for options in ["-o new --total-budget 4", "-o out --total-budget 27"] {
+      expect run_command("in --max-level 14 {options}") == CommandResult { exit_code: 2, stderr }
+    }
+
+    expect read_file("new") is none and read_file("out") == old_catalog
+    expect run_command("in -o new --max-level 14 --total-budget 28").exit_code == 0
+  })
+}
+
+test "a mistake in the catalog comes before a total that's too small" with scenarios {
+  with_tool(() => {
+    write_file("in", [pampa(), taveuni(), having(`"target_percent":12.345`, salta())].join("\n"))
+    result = run_command("in --out new --total-budget 1")
+    expect result.exit_code == 1 and result.stdout == "" and read_file("new") is none
+    expect result.stderr.contains("target_percent") and not result.stderr.contains("--total-budget")
+  })
+}
+
+test "a catalog with no scenes fits at the lowest target" with scenarios {
+  with_tool(() => {
+    write_file("in", `{"type":"FeatureCollection","features":[]}`)
+    expect run_command("in -o out --total-budget 1").stdout
+      .ends_with("scenes\nshared target: 0.00%\n")
+  })
+}
+
+test "a total budget is a whole number of at least 1" with scenarios {
+  with_tool(() => {
+    for wrong in ["0", "-1", "2.5", "many", ""] {
+      result = run_command("in -o new --total-budget {wrong}")
+      expect result.exit_code == 2 and result.stdout == ""
+      expect result.stderr.contains("--total-budget") and read_file("new") is none
+    }
+
+    expect run_command("in -o new --total-budget {Int.max_value()}").exit_code == 0
+  })
+}
+
+test "with a total budget too, the output is the old catalog or the new one" with scenarios {
+  with_tool(() => check_all_or_nothing("in -o out --total-budget 2"))
 }

@@ -2,6 +2,7 @@
 import printf
 import ./cover { Areas }
 import ./listing { Listing }
+import ./target { Target }
 
 pub type Report {
   rows: Text = "",
@@ -12,6 +13,7 @@ pub type Report {
   misses: Text = "",
   target_count: Int = 0,
   met_count: Int = 0,
+  pub shared_target: Target? = none,
 }
 
 pub fn Report.new() -> Report { Report {} }
@@ -33,8 +35,9 @@ pub fn Report.text(self) -> Text {
   header = aligned(["full", "partial", "usable km2", "false km2", "overstated"], "scene")
   total =
     row(@full_count, @partial_count, @areas, "total of {@scene_count.with_noun("scene", "scenes")}")
+  sharing = if @shared_target is some(target) { "shared target: {target}%\n" } else { "" }
   tally = if @target_count > 0 { "targets met: {@met_count} of {@target_count}\n" } else { "" }
-  header + @rows + total + @misses + tally
+  header + @rows + total + sharing + @misses + tally
 }
 
 fn row(full_count: Int, partial_count: Int, areas: Areas, name: Str) -> Text {
