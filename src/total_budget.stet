@@ -21,18 +21,35 @@ pub fn Archive.shared_target(self, total: Budget, lowest: Target) -> Target {
   var fitting = @tally(loosest, none)
   if fitting.cell_count() > total { fail TooSmall { needed: fitting.cell_count() } }
 
+  hint = @sampled_target(total, lowest) else lowest
+
   // The answer is from `low` to the fitting target.
   var low: Hundredths = lowest, latest = fitting.trial(), previous: Trial? = none
   while low < fitting.target {
     invariant lowest <= low <= fitting.target
 
     guess = if previous is some(earlier) { estimate(earlier, latest, total) } else { 0 }
-    tally = @tally(next_target(max(guess, F64(lowest.units)), low, fitting.target), fitting)
+    floor = if hint < fitting.target { hint } else { lowest }
+    tally = @tally(next_target(max(guess, F64(floor.units)), low, fitting.target), fitting)
     previous = replace(edit latest, tally.trial())
     if latest.cell_count <= total { fitting = tally } else { low = tally.target + 0.01 }
   }
 
   fitting.target
+}
+
+const sample_stride = 16
+const min_sample_size = 16
+
+// A sample's target is usually close to the whole catalog's, so trying it before any lower one
+// saves the costliest trials.
+fn Archive.sampled_target(self, total: Budget, lowest: Target) -> Target? {
+  size = @scenes.size / sample_stride
+  if size < min_sample_size { return none }
+
+  sample = List.filled_by(size, at => @scenes[at * sample_stride])
+  share = try Budget.of(total / sample_stride)
+  Archive { ..self, scenes: sample }.shared_target(share, lowest) catch TooSmall(_) { return none }
 }
 
 // How each scene comes out at one shared target.

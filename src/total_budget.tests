@@ -68,3 +68,15 @@ test "a total that's small is found quickly, however generous a scene's budget" 
   found = archive.shared_target(100, 0)
   expect archive.cells_at(found) <= 100 < archive.cells_at(found - 0.01)
 }
+
+test "a sample that's unlike the rest doesn't change the answer" {
+  (plain, empty) = (scene_of([box(1, 1, 2.1, 2.3)]), scene_of([]))
+  (sampled, other) = each((plain, empty), (empty, plain), (Scene { ..plain, target: 0 }, plain))
+  scenes = List.filled_by(sample_stride * min_sample_size, at => if at % sample_stride == 0 {
+    sampled
+  } else {
+    other
+  })
+
+  expect_lowest(Archive { scenes, budget: 20, max_level: 12, margin: 0 }, each(100, 1000), 0)
+}
