@@ -68,8 +68,10 @@ pub proof fn a_miss_is_listed_plainly(
   goal: Target,
 ) {
   require are_closed(edges)
-  claim Cover.of(edges, budget, max_level, goal).areas().meets(goal)
-    or identical(Cover.of(edges, budget, max_level, goal), Cover.of(edges, budget, max_level))
+  claim if Cover.of(edges, budget, max_level, goal) returns cover
+      and Cover.of(edges, budget, max_level) returns plain {
+    cover.areas().meets(goal) or identical(cover, plain)
+  }
 }
 
 // Returns the fewest cells that meet the target, if any are found.
