@@ -47,3 +47,4 @@ There are none.
 - A null overstatement meets any target. So a scene whose only ground is too thin to have a measurable area meets its target with one cell.
 - A target goes by its exact value, so 12.340 and 1e2 are accepted, and 12.340000000000001 and "12" aren't.
 - The shared target is the lowest `--target` at which the catalog fits `--total-budget`, and no lower than a `--target` that's given. It's reported even if no scene uses it, as in an empty catalog.
+- Within about 100 m of a pole, a listing with no target may pass over a useful split, so a miss can have fewer cells than a looser target takes. With such a scene, the shared target still fits and the hundredth below it doesn't, but one that's lower still might fit, and so might a total that's refused.

@@ -80,3 +80,14 @@ test "a sample that's unlike the rest doesn't change the answer" {
 
   expect_lowest(Archive { scenes, budget: 20, max_level: 12, margin: 0 }, each(100, 1000), 0)
 }
+
+test "a catalog fits even beside a pole, where a miss has fewer cells than a looser target" {
+  scenes = [scene_of([sketches.polygon([(1, -90), (1.0003, -90), (1.0001, -89.9998)])])]
+  archive = Archive { scenes, budget: 64, max_level: 24, margin: 0 }
+  expect archive.cells_at(0) < archive.cells_at(50)
+  for total in 1..=40 {
+    found = archive.shared_target(total, 0)
+    expect archive.cells_at(found) <= total
+    expect found == 0 or archive.cells_at(found - 0.01) > total
+  }
+}
