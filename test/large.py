@@ -137,3 +137,35 @@ subprocess.check_output(
 )
 with open("cells") as cells:
     check(json.load(cells), 1000, outline, [grown])
+
+
+def run(lines, *options):
+    command = [os.environ["PROGRAM"], "-", "--out", "cells", "--budget", str(10**12), *options]
+    report = subprocess.check_output(command, input="\n".join(lines), text=True)
+    with open("cells") as cells:
+        return report.splitlines(), [json.loads(line) for line in cells]
+
+
+def cell_count(listings):
+    return sum(len(listing["full_cells"] + listing["partial_cells"]) for listing in listings)
+
+
+# Every third scene keeps its own budget. The others have one that could never be searched in full.
+scenes = [(10**12 if n % 3 else budget, *rings) for n, (budget, *rings) in enumerate(scenes[:4200])]
+lines = [json.dumps(feature(number, *each)) for number, each in enumerate(scenes)]
+report, shared = run(lines, "--total-budget", "150000")
+target = float(report.pop(len(scenes) + 2).removeprefix("shared target: ").removesuffix("%"))
+assert cell_count(shared) <= 150_000 < cell_count(run(lines, "--target", f"{target - 0.01:.2f}")[1])
+assert run(lines, "--target", str(target)) == (report, shared)
+assert run(lines[::-1], "--total-budget", "150000")[1] == shared[::-1]
+
+assert [listing["id"] for listing in shared] == [str(n) for n in range(len(scenes))]
+misses = []
+for listing, plain, each in zip(shared, listings, scenes):
+    check(listing, *each)
+    assert listing["target_percent"] == target
+    assert listing["meets_target"] == (listing["overstatement_percent"] <= target)
+    if not listing["meets_target"]:
+        assert listing == plain | {"target_percent": target, "meets_target": False}
+        misses.append(f"missed {target:.2f}%: {listing['id']}")
+assert report[len(scenes) + 2 :] == misses + [f"targets met: {4200 - len(misses)} of 4200"]
