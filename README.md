@@ -23,12 +23,15 @@ percentage of the usable area.
 | `-b`, `--budget N` | The most cells for a scene that has no budget of its own. The default is 64. |
 | `--max-level N` | The level of the smallest cells, from 0 to 24. The default is 24, or 2.4 m. |
 | `--cloud-margin DEGREES` | How far to grow the clouds, from 0 to 1. The default is 0. |
+| `--target PERCENT` | Use the fewest cells that overstate a scene by no more than this. |
+| `--total-budget N` | Use the lowest target at which the whole catalog has at most N cells. |
 
 So that it can't destroy an archive, `--out` replaces an ordinary file only if that's empty, or its
 first line is a JSON object that has `full_cells` and no `geometry`.
 
-It exits with 1 for mistakes in the catalog, 2 for a wrong option or a file that can't be read,
-written or replaced, and 3 if the catalog was written but the report couldn't be printed.
+It exits with 1 for mistakes in the catalog, 2 for a wrong option, a total budget that's too small
+or a file that can't be read, written or replaced, and 3 if the catalog was written but the report
+couldn't be printed.
 
 ## Input
 The catalog is a GeoJSON FeatureCollection, or has a Feature on each line. `-` reads standard input.
@@ -40,6 +43,7 @@ Lines are read one at a time, so use them for a large archive. Each Feature has:
 - `properties.clouds`, optionally, as a Polygon or a MultiPolygon. Clouds and holes may overlap each
   other, and reach outside the outline.
 - `properties.cell_budget`, optionally, which takes the place of `--budget`.
+- `properties.target_percent`, optionally, which takes the place of `--target`, or works without it.
 
 Edges are straight in longitude and latitude, and go the short way around. So one from 179° to
 -179° crosses the date line, and a shape that's wider than 180° needs more corners. An edge whose
@@ -72,6 +76,56 @@ A margin costs time, and more so for many or jagged clouds. These were measured 
 A margin that spans many jags is far slower. At 0.02, the jagged cloud of 5,000 corners takes 43 s,
 while the smooth one stays under 0.3 s.
 
+## Targets
+A target is a number from 0 to 10000 in whole hundredths. A listing meets it if its overstatement,
+as written with two decimal places, is no higher, or if it has no usable ground. A scene gets the
+fewest cells that meet its target, and with that many, the least false area, within the limit on
+searching that's described below. If its budget or `--max-level` doesn't allow that, it misses, and
+is listed as it would be with no target. The run still exits with 0.
+
+    tmp/main examples/archive.geojson --out tmp/cells.jsonl --target 25
+
+```
+    full  partial     usable km2      false km2  overstated  scene
+       3       47        306.806         76.186      24.83%  buenos-aires
+       0        6       1178.552       2112.979     179.29%  taveuni
+       0       64    1193452.297    1464778.737     122.73%  south-pole
+       3      117    1194937.656    1466967.902     122.77%  total of 3 scenes
+missed 25.00%: taveuni
+missed 25.00%: south-pole
+targets met: 1 of 3
+```
+
+`--total-budget N` finds the lowest `--target` at which the catalog has at most N cells, and writes
+just what a run with that target would. If `--target` is given too, it goes no lower. Scenes keep
+their own targets and budgets, so raise `--budget` to let the hard ones have more than 64 cells. If
+even a target of 10000 takes more than N, it writes nothing, and gives the least N that would do.
+
+    tmp/main examples/archive.geojson --out tmp/cells.jsonl --budget 1000 --total-budget 270
+
+```
+    full  partial     usable km2      false km2  overstated  scene
+       3       52        306.806         70.763      23.06%  buenos-aires
+       0        6       1178.552       2112.979     179.29%  taveuni
+       0      209    1193452.297     278232.016      23.31%  south-pole
+       3      267    1194937.656     280415.758      23.47%  total of 3 scenes
+shared target: 23.31%
+missed 23.31%: taveuni
+targets met: 2 of 3
+```
+
+Where a target is met, the time follows the cells used, whatever the budget. A miss takes about half
+as long again as it would with no target. `--total-budget` keeps every scene in memory, and tries
+several targets. These were measured on one core, for 20,000 scenes with three clouds each:
+
+| Options | Cells | Time | Memory |
+|-|-:|-:|-:|
+| None | 1,279,999 | 7 s | 13 MB |
+| `--budget 1000 --target 25` | 1,442,071 | 7 s | 13 MB |
+| `--budget 1000 --total-budget 1280000` | 1,279,584 | 27 s | 22 MB |
+
+With ten times the scenes and the total, the last takes 4 minutes and 200 MB.
+
 ## Output
 The new catalog has a line of JSON for each scene, in the input's order, with its other properties
 passed on. This is the example's second line, folded:
@@ -83,6 +137,9 @@ passed on. This is the example's second line, folded:
  "overstatement_percent":179.29,"properties":{"datetime":"2026-11-04T22:15:41Z"}}
 ```
 
+If a scene has a target, `target_percent` and `meets_target` follow `overstatement_percent`. Its
+`cell_budget` is still its limit.
+
 The top cell is a square 360° on a side, with its southwest corner at 180° W, 90° S. Its key is `""`.
 Each digit of a key picks a quarter: 0 is southwest, 1 southeast, 2 northwest and 3 northeast. So `0`
 and `1` are the western and eastern hemispheres, and a key's length is its level.
@@ -91,6 +148,11 @@ and `1` are the western and eastern hemispheres, and a key's length is its level
 It searches for the splits that leave the least false area within the budget, and makes no split
 that leads to no gain. The search stops once its plan can't be beaten. If it passes
 16 × (budget + 128) explored cells before then, it takes the best plan that it has.
+
+The search for a target has that limit too. As soon as it has found a number of cells that's enough,
+it takes that as its budget, and looks for fewer. So a scene that reaches the limit may have more
+cells than it needs, or miss a target that its budget could meet. It never misses one that its
+listing with no target meets.
 
 On one core, 200,000 scenes with three clouds each take about a minute and 30 MB. But one scene can
 be slow, in two ways:
@@ -103,7 +165,7 @@ be slow, in two ways:
 
 ## What's proved, and what's tested
 These are proved of the keys in `full_cells` and `partial_cells`, read as Output describes, for any
-scene, budget, level and margin (`Listing.of` in src/listing.stet). A point here is one whose
+scene, budget, target, level and margin (`Listing.of` in src/listing.stet). A point here is one whose
 coordinates are whole numbers of the program's unit, about 27 nanometers. It's usable if it's in one
 of the outline's polygons, and in none of the clouds' or their margin, once their rings are laid flat
 on the map. It's in a polygon if it's inside the first ring, and outside that polygon's holes.
@@ -121,6 +183,16 @@ on the map. It's in a polygon if it's inside the first ring, and outside that po
   between two of its neighboring points. The proof doesn't say that a hairline is usable. Tests
   check that the cells of generated scenes each have some usable area, and NOTES.md has the known
   exception.
+
+These are proved of targets. Working out an overstatement, and comparing it with a target, are only
+tested.
+
+- A scene is judged by its own target, or else by the shared one or `--target`. The shared target is
+  never below `--target`.
+- `meets_target` is the result of that comparison, for the areas that go in the scene's report row.
+- The cells chosen for a scene that misses are those that are chosen with no target.
+
+That a catalog has no more cells than `--total-budget` is checked on every run, before it's saved.
 
 These are proved of the steps on the way:
 
@@ -143,10 +215,13 @@ These are only tested:
   wide as the world, or are traced several times.
 - That a cell that only just touches a margin isn't full, and that one that's clear of it is. Tests
   compare generated clouds with an exact model.
-- That each scene's line reaches the file as the right JSON. The proofs end where the id and the two
-  lists of keys are given to the JSON writer.
+- That each scene's line reaches the file as the right JSON. The proofs end where the id, the two
+  lists of keys and `meets_target` are given to the JSON writer.
 - The areas and the report. A script works them out separately for 5,000 scenes.
-- That the best splits are chosen. Tests compare them with every other choice, for budgets up to 12.
+- That the best splits are chosen, and the fewest for a target. Tests compare them with every other
+  choice, for budgets up to 12.
+- That the shared target is the lowest that fits, in any order, and that every scene is written at
+  it. NOTES.md has an exception to the first, for ground within about 100 m of a pole.
 - That the rest of a run doesn't crash, and that a run ends, writes nothing after a mistake, and
   tells an archive from a file that it may replace. Overflows and indexes that aren't proved safe
   are checked at run time.
