@@ -1,7 +1,7 @@
 # Notes
 
 ## Open questions
-There are none.
+- What should happen to a scene that has ground in more cells of `--min-level` than its budget allows? The ticket doesn't say, and any listing of it would break rule 1, 4 or 13. For now the run is refused: it names every such scene, writes nothing and exits with 2.
 
 ## Rules that must always hold
 1. Every usable part of a scene lies within one of its cells, on either side of the date line and at any `--cloud-margin`, unless it's a hairline (see below).
@@ -16,6 +16,8 @@ There are none.
 10. Tracing a ring a second time in the same direction never changes which ground is usable.
 11. A catalog written with `--total-budget` never has more cells than that, and no scene or usable ground is dropped to fit it.
 12. A scene is said to meet its target just if its listing does, and it misses only if its listing with no target would miss too.
+13. A catalog written with `--min-level` has no cell coarser than that, full or partial.
+14. Without `--min-level`, or with 0, no scene is refused for its budget, and the option costs no time or memory.
 
 ## Other rules
 - The grid is of longitude and latitude, with GeoJSON in and JSON Lines out.
@@ -39,12 +41,14 @@ There are none.
 - The pole that's nearer to a ring is the one on the side of its mean latitude, with each edge weighted by its width. If that's 0, it's the south pole.
 - Every edge in the input keeps the cells that it touches from being full, even a seam between two polygons of one outline. So does a pole that a ring encloses.
 - A scene with no usable ground stays in the catalog, with no cells and a null overstatement.
-- With a budget of 1, a scene that crosses the date line or the prime meridian is listed as the whole world.
+- With a budget of 1, a scene that crosses the date line or the prime meridian is listed as the whole world, or refused if `--min-level` is above 0.
 - A cell isn't split just to find full cells in it, so some of a budget may go unused.
 - Areas are measured on a sphere, and are within 1% of the WGS 84 ellipsoid's.
 - An id that's a number is written as a string, so 7 and "7" are the same id.
 - A listing meets its target if its overstatement, as written with two decimal places, is at most the target. It has the fewest cells that do, and with that many, the least false area. A scene that misses is listed as it would be with no target.
-- A null overstatement meets any target. So a scene whose only ground is too thin to have a measurable area meets its target with one cell.
+- A null overstatement meets any target. So a scene whose only ground is too thin to have a measurable area meets its target with one cell, or as few as `--min-level` allows.
 - A target goes by its exact value, so 12.340 and 1e2 are accepted, and 12.340000000000001 and "12" aren't.
 - The shared target is the lowest `--target` at which the catalog fits `--total-budget`, and no lower than a `--target` that's given. It's reported even if no scene uses it, as in an empty catalog.
+- The least false area, the fewest cells for a target, a miss and the shared target all go by the listings that have no cell coarser than `--min-level`.
+- Mistakes in the catalog come before scenes that `--min-level` puts over their budgets, and those come before a total budget that's too small. Only the first kind that's found is reported.
 - Within about 100 m of a pole, a listing with no target may pass over a useful split, so a miss can have fewer cells than a looser target takes. With such a scene, the shared target still fits and the hundredth below it doesn't, but one that's lower still might fit, and so might a total that's refused.
