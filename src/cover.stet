@@ -57,7 +57,7 @@ pub fn Cover.of(edges: [Edge], budget: Budget, max_level: Level, target: Target?
     return cover
   }
 
-  Cover.after(plan.cells_to_split(root, budget, max_level), root, budget, max_level)
+  Cover.after(plan.cells_to_split([root], budget, max_level), root, budget, max_level)
 }
 
 // A scene that misses its target has the cells that it would have with no target, which miss too.
@@ -81,9 +81,12 @@ fn Cover.meeting(goal: Target, root: Patch, budget: Budget, max_level: Level) ->
   unsplit = Cover.after(Set(), root, budget, max_level)
   if unsplit.areas().meets(goal) { return unsplit }
 
+  roots = [root]
+
   // An overstatement such as 40.625% may be written either way, so only the cover itself can tell.
   for leeway in [1 + rounding, 1 - rounding] {
-    splits = try plan.fewest_splits(root, budget, max_level, area_ratio(goal) * leeway)
+    splits =
+      try plan.fewest_splits(roots, budget, max_level, root.usable_km2(), area_ratio(goal) * leeway)
     cover = Cover.after(splits, root, budget, max_level)
     if cover.areas().meets(goal) { return cover }
   }

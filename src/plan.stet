@@ -19,9 +19,12 @@ pub type Budget = Int where it >= 1
 const lookahead = 16
 const extra_budget = 128
 
-pub fn cells_to_split(root: Patch, budget: Budget, max_level: Level) -> Set<Cell> {
-  var search = Search { budget, max_level, weigh: area.weight }
-  search.add(root, budget - 1)
+// The roots are the scene's cells before any split, and they share its budget.
+pub fn cells_to_split(roots: [Patch], budget: Budget, max_level: Level) -> Set<Cell> {
+  require roots.size <= budget
+
+  var search = Search { spare: budget - roots.size, max_level, weigh: area.weight }
+  search.add_roots(roots)
   while search.cell_count / lookahead - extra_budget < budget {
     search.explore(max(budget, 2 * search.cell_count))
     splits = search.best_splits()
@@ -34,19 +37,32 @@ pub fn cells_to_split(root: Patch, budget: Budget, max_level: Level) -> Set<Cell
 
 // Returns the splits with the fewest cells that list at most `ratio` times the usable area, and
 // with that many, the least area. It's none if it finds no such splits within the budget.
-pub fn fewest_splits(root: Patch, budget: Budget, max_level: Level, ratio: F64) -> Set<Cell>? {
-  require 1 <= ratio < area.max_ratio
+pub fn fewest_splits(
+  roots: [Patch],
+  budget: Budget,
+  max_level: Level,
+  usable_km2: F64,
+  ratio: F64,
+) -> Set<Cell>? {
+  require roots.size <= budget, 1 <= ratio < area.max_ratio
 
   allowed = (ratio * F64(area.usable_weight)).floor().to_int() else panic("the ratio is small")
-  var search = Search { budget, max_level, weigh: area.relative_weight(_, root.usable_km2()) }
-  search.add(root, budget - 1)
+  var search = Search {
+    spare: budget - roots.size,
+    max_level,
+    weigh: area.relative_weight(_, usable_km2),
+  }
+
+  search.add_roots(roots)
   while search.weight > allowed and search.cell_count < budget and not search.queue.is_empty() {
     search.explore(search.cell_count + 1)
   }
 
   // No plan needs more cells than that took, so the rest of a generous budget costs no time.
-  search.budget = min(budget, search.cell_count)
-  limit = (search.budget + extra_budget) * lookahead
+  // There are fewer cells than roots only if some had just a hairline, which a split may drop.
+  enough = search.cell_count.clamp(roots.size, budget)
+  search.spare = enough - roots.size
+  limit = (enough + extra_budget) * lookahead
   loop {
     search.explore(min(2 * search.cell_count, limit))
     if search.cell_count >= limit { search.queue.clear() }
@@ -56,7 +72,7 @@ pub fn fewest_splits(root: Patch, budget: Budget, max_level: Level, ratio: F64) 
 }
 
 type Search {
-  budget: Budget,
+  spare: Int,  // how many cells a plan may have beyond the roots
   max_level: Level,
   weigh: fn(Cell) -> Int,
   nodes: List<Node> = [],
@@ -65,8 +81,14 @@ type Search {
   weight: i128 = 0,     // what those cells would weigh together
 }
 
-// The parts are positions in the list of nodes, and come after the node itself.
-type Node { cell: Cell, weight: Int, parts: List<Size> = [], least: Weights = [] }
+// The parts are positions in the list of nodes, and come after the node itself. A node with no cell
+// is a group of roots, whose parts are listed whether or not anything is split.
+type Node { cell: Cell?, weight: Int, parts: List<Size> = [], least: Weights = [] }
+
+// A split takes a spare cell for each part after the first.
+fn Node.split_cost(self) -> Int {
+  if @cell is none { 0 } else { @parts.size - 1 }
+}
 
 // Item n is the least total weight that n spare cells can bring some cells down to. A list ends
 // where the budget or the explored splits run out.
@@ -76,6 +98,22 @@ type Weights = List<Int>
 type Unexplored { node: Size, patch: Patch, waste: Int, spare: Int }
 
 fn is_more_wasteful(a: Unexplored, b: Unexplored) -> Bool { a.waste > b.waste }
+
+// Groups the roots by halves, since one node with thousands of parts would keep a long list of
+// weights for each. No cells weigh more than the world, which keeps a group's sums in range.
+fn Search.add_roots(edit self, roots: [Patch]) {
+  if roots is [only] { return @add(only, @spare) }
+
+  group = @nodes.size
+  @nodes.push(Node { cell: none, weight: @weigh(grid.world) })
+  if roots.is_empty() { return }
+
+  for half in roots.chunks(roots.size.ceil_div(2)) {
+    position = @nodes.size
+    @nodes[group].parts.push(position)
+    @add_roots(half)
+  }
+}
 
 fn Search.add(edit self, take patch: Patch, spare: Int) {
   (node, weight) = (@nodes.size, @weigh(patch.cell))
@@ -128,7 +166,7 @@ fn Search.find_least_weights(edit self) {
 
   for at in reverse 0..@nodes.size {
     if @nodes[at].parts.is_empty() { continue }
-    @nodes[at].least = least_weights(@nodes, @nodes[at], @budget)
+    @nodes[at].least = least_weights(@nodes, @nodes[at], @spare + 1)
   }
 }
 
@@ -138,11 +176,10 @@ fn Search.splits_for(self, spare: Int) -> Set<Cell> {
   splits
 }
 
-fn least_weights(nodes: [Node], node: Node, budget: Budget) -> Weights {
-  // The split itself takes a spare cell for each part after the first.
-  var least = List.filled(node.parts.size - 1, node.weight)
-  least.extend(running_weights(nodes, node, budget)[node.parts.size])
-  least.truncate(budget)
+fn least_weights(nodes: [Node], node: Node, limit: Int) -> Weights {
+  var least = List.filled(node.split_cost(), node.weight)
+  least.extend(running_weights(nodes, node, limit)[node.parts.size])
+  least.truncate(limit)
 
   // With relative weights, the parts can weigh more than the whole.
   for edit weight in least { weight = min(weight, node.weight) }
@@ -176,9 +213,9 @@ fn spend(nodes: [Node], node: Node, allowed: Int, edit splits: Set<Cell>) {
   target = node.least[allowed]
   if target == node.weight { return }
 
-  splits.add(node.cell)
+  if node.cell is some(cell) { splits.add(cell) }
   needed = node.least.partition_point(weight => weight > target)
-  var spare = needed - (node.parts.size - 1)
+  var spare = needed - node.split_cost()
   running = running_weights(nodes, node, spare + 1)
   for at, position in reverse node.parts {
     part = nodes[position]
