@@ -15,6 +15,9 @@ pub const finest_level = 24
 
 pub type Level = Int where 0 <= it <= finest_level
 
+// The levels that a listing may use, from the coarsest to the finest.
+pub data Levels { min: Level = 0, max: Level = finest_level } where min <= max
+
 // There's room past the date line for the far end of an edge that crosses it.
 pub type Coordinate = Int where -2 * full_turn <= it <= 2 * full_turn
 

@@ -1,0 +1,45 @@
+// A scene's roots are the fewest cells that cover it with none too coarse. There's one for each
+// cell of the coarsest level that has ground, tightened, and every listing comes from splitting
+// them.
+import ./grid { Levels, Point }
+import ./patch { Patch, any_covers, are_apart }
+
+pub fn roots_of(take patch: Patch, levels: Levels) -> List<Patch> {
+  proved require patch.cell.level <= levels.max and patch.has_ground()
+  claim every root in result {
+    root.cell.is_within(old patch.cell) and root.scene == old patch.scene
+  }
+
+  claim every root in result {
+    levels.min <= root.cell.level <= levels.max and root.has_ground()
+  }
+
+  claim every point: Point {
+    if (old patch).needs(point) { any_covers(result, point) }
+  }
+
+  claim are_apart(result)
+  claim if old patch.cell.level >= levels.min { result.size == 1 }
+
+  if patch.cell.level >= levels.min { return [patch] }
+
+  var roots = List<Patch>()
+  for part in patch.parts(levels.max) { roots.append(roots_of(part, levels)) }
+  roots
+}
+
+// Counts the roots without keeping them, since there may be trillions. It's none as soon as there
+// are more than the limit.
+pub fn count_roots(patch: Patch, levels: Levels, limit: Int) -> Int? {
+  claim if patch.cell.level >= levels.min and limit >= 1 { result is not none }
+
+  depth = max(levels.min - patch.cell.level, 0)
+  if depth == 0 or patch.is_full() {
+    cell_count = 1 << (2 * depth)
+    return if cell_count <= limit { cell_count } else { none }
+  }
+
+  var total = 0
+  for part in patch.parts(levels.max) { total += try count_roots(part, levels, limit - total) }
+  total
+}

@@ -1,0 +1,42 @@
+import ./area
+import ./footprint
+import ./grid { Cell, Level }
+import ./sketches { Sketch, box }
+import ./sweep
+import ./trapezoid { Trapezoid }
+
+// Goes by areas, where the program goes by which side of an edge a corner is on.
+fn keys_with_area(ground: [Trapezoid], cell: Cell, level: Level) -> List<Text> {
+  // Where an edge only touches a cell, rounding can leave it a square millimeter or so.
+  if area.within(ground, cell) < 1e-9 { return [] }
+  if cell.level == level { return [cell.key()] }
+  cell.quarters().flat_map(quarter => keys_with_area(ground, quarter, level))
+}
+
+test "there's one root in each cell of the coarsest level that has ground" (sketch: Sketch) {
+  // The board is from less than one cell wide to about 16.
+  level = each(0..4)
+    + if sketch.place is :pampas { 10 } else if sketch.place is :over_date_line { 3 } else { 6 }
+  levels = Levels { min: level, max: each(level, 24) }
+  patch = Patch.whole(sketch.edges()).tightened(levels.max) else return
+  roots = roots_of(patch, levels)
+  expect roots.map(root => copy root.cell.key()[..level]).sorted()
+    == keys_with_area(sweep.usable_ground(sketch.edges()), grid.world, level)
+
+  expect count_roots(patch, levels, roots.size) == roots.size
+  expect count_roots(patch, levels, roots.size - 1) is none
+}
+
+fn patch_of(outline: footprint.Polygon) -> Patch {
+  Patch.whole(footprint.edges_of([outline], [])).tightened(24) else panic("it has usable ground")
+}
+
+test "a root is as small as its ground allows" {
+  expect roots_of(patch_of(box(0, 0, 56.25, 11.25)), Levels { min: 3 }).map(root => root.cell.key())
+    == ["120", "12100"]
+}
+
+test "a scene with trillions of roots is soon found to have too many" {
+  expect count_roots(patch_of(box(-80, -60, 80, 60)), Levels { min: 24 }, each(64, 1_000_000_000))
+    is none
+}
