@@ -1,33 +1,47 @@
 // Turns a scene's edges into its list of cells.
 import ./area
 import ./footprint { Edge, are_closed, has_ground, is_clear, is_usable }
-import ./grid { Cell, Level, Point }
+import ./grid { Cell, Levels, Point }
 import ./patch { Patch, any_covers, are_apart }
 import ./plan { Budget }
+import ./roots { count_roots, roots_of }
 import ./target { Target, area_ratio, is_met, rounding }
 
 pub data Listed { cell: Cell, is_full: Bool }
 pub data Cover { cells: List<Listed>, usable_km2: F64 }
 
+// The scene has ground in more cells of the coarsest level than its budget, so no listing of it
+// could keep every rule.
+pub data OverBudget { budget: Budget }
+
 // A scene with no usable ground has no cells.
-pub fn Cover.of(edges: [Edge], budget: Budget, max_level: Level, target: Target? = none) -> Cover {
+pub fn Cover.of(edges: [Edge], budget: Budget, levels: Levels, target: Target? = none) -> Cover {
   proved require are_closed(edges)
 
+  // With no coarsest level, any budget will do.
+  claim if levels.min == 0 { succeeds }
+
   // Every usable point on the map is in one of the cells.
-  claim every point: Point {
-    if grid.world.holds(point) and is_usable(edges, point) {
-      any listed in result.cells { listed.cell.holds(point) }
+  claim if succeeds {
+    every point: Point {
+      if grid.world.holds(point) and is_usable(edges, point) {
+        any listed in result.cells { listed.cell.holds(point) }
+      }
     }
   }
 
   // A cell is marked full if it avoids all clouds and edges, and only then.
-  claim every listed in result.cells { listed.is_full == is_clear(edges, listed.cell) }
+  claim if succeeds {
+    every listed in result.cells { listed.is_full == is_clear(edges, listed.cell) }
+  }
 
   // Every point in a full cell is usable.
-  claim every listed in result.cells {
-    if listed.is_full {
-      every point: Point {
-        if listed.cell.holds(point) { is_usable(edges, point) }
+  claim if succeeds {
+    every listed in result.cells {
+      if listed.is_full {
+        every point: Point {
+          if listed.cell.holds(point) { is_usable(edges, point) }
+        }
       }
     }
   } by {
@@ -35,95 +49,138 @@ pub fn Cover.of(edges: [Edge], budget: Budget, max_level: Level, target: Target?
   }
 
   // Every cell has a usable point, or else a hairline that's too thin to hold one.
-  claim every listed in result.cells { has_ground(edges, listed.cell) }
+  claim if succeeds {
+    every listed in result.cells { has_ground(edges, listed.cell) }
+  }
 
-  // No cell is finer than the level that was asked for.
-  claim every listed in result.cells { listed.cell.level <= max_level }
+  // No cell is coarser or finer than the levels that were asked for.
+  claim if succeeds {
+    every listed in result.cells { levels.min <= listed.cell.level <= levels.max }
+  }
 
   // The cells never exceed the budget.
-  claim result.cells.size <= budget
+  claim if succeeds { result.cells.size <= budget }
 
   // No point is in two cells.
-  claim every point: Point {
-    every j in 0..result.cells.size {
-      every i in 0..j {
-        not (result.cells[i].cell.holds(point) and result.cells[j].cell.holds(point))
+  claim if succeeds {
+    every point: Point {
+      every j in 0..result.cells.size {
+        every i in 0..j {
+          not (result.cells[i].cell.holds(point) and result.cells[j].cell.holds(point))
+        }
       }
     }
   }
 
-  root = Patch.whole(edges).tightened(max_level) else return Cover { cells: [], usable_km2: 0 }
-  if target is some(goal) and Cover.meeting(goal, root, budget, max_level) is some(cover) {
+  whole = Patch.whole(edges).tightened(levels.max) else return Cover { cells: [], usable_km2: 0 }
+  if count_roots(whole, levels, budget) is none { fail OverBudget { budget } }
+
+  usable_km2 = whole.usable_km2()
+  roots = roots_of(whole, levels)
+  if roots.size > budget { fail OverBudget { budget } }  // So the count needn't be trusted.
+
+  if target is some(goal)
+      and Cover.meeting(goal, roots, usable_km2, budget, levels) is some(cover) {
     return cover
   }
 
-  Cover.after(plan.cells_to_split([root], budget, max_level), root, budget, max_level)
+  Cover.after(plan.cells_to_split(roots, budget, levels.max), roots, usable_km2, budget, levels)
+}
+
+// Fails just if `Cover.of` would, and takes far less time.
+pub fn check_budget(edges: [Edge], budget: Budget, levels: Levels) {
+  proved require are_closed(edges)
+
+  whole = Patch.whole(edges).tightened(levels.max) else return
+  if count_roots(whole, levels, budget) is none { fail OverBudget { budget } }
 }
 
 // A scene that misses its target has the cells that it would have with no target, which miss too.
-pub proof fn a_miss_is_listed_plainly(
-  edges: [Edge],
-  budget: Budget,
-  max_level: Level,
-  goal: Target,
-) {
+pub proof fn a_miss_is_listed_plainly(edges: [Edge], budget: Budget, levels: Levels, goal: Target) {
   require are_closed(edges)
-  claim if Cover.of(edges, budget, max_level, goal) returns cover
-      and Cover.of(edges, budget, max_level) returns plain {
+  claim if Cover.of(edges, budget, levels, goal) returns cover
+      and Cover.of(edges, budget, levels) returns plain {
     cover.areas().meets(goal) or identical(cover, plain)
   }
 }
 
 // Returns the fewest cells that meet the target, if any are found.
-fn Cover.meeting(goal: Target, root: Patch, budget: Budget, max_level: Level) -> Cover? {
-  proved require root.cell.level <= max_level and root.has_ground()
+fn Cover.meeting(
+  goal: Target,
+  roots: [Patch],
+  usable_km2: F64,
+  budget: Budget,
+  levels: Levels,
+) -> Cover? {
+  proved require are_fit(roots, budget, levels)
 
-  unsplit = Cover.after(Set(), root, budget, max_level)
+  unsplit = Cover.after(Set(), roots, usable_km2, budget, levels)
   if unsplit.areas().meets(goal) { return unsplit }
-
-  roots = [root]
 
   // An overstatement such as 40.625% may be written either way, so only the cover itself can tell.
   for leeway in [1 + rounding, 1 - rounding] {
     splits =
-      try plan.fewest_splits(roots, budget, max_level, root.usable_km2(), area_ratio(goal) * leeway)
-    cover = Cover.after(splits, root, budget, max_level)
+      try plan.fewest_splits(roots, budget, levels.max, usable_km2, area_ratio(goal) * leeway)
+    cover = Cover.after(splits, roots, usable_km2, budget, levels)
     if cover.areas().meets(goal) { return cover }
   }
 
   none
 }
 
-fn Cover.after(splits: Set<Cell>, take root: Patch, budget: Budget, max_level: Level) -> Cover {
-  proved require root.cell.level <= max_level and root.has_ground()
+fn Cover.after(
+  splits: Set<Cell>,
+  take roots: List<Patch>,
+  usable_km2: F64,
+  budget: Budget,
+  levels: Levels,
+) -> Cover {
+  proved require are_fit(roots, budget, levels)
 
-  usable_km2 = root.usable_km2()
-  cells = refined(root, splits, budget, max_level)
+  cells = refined(roots, splits, budget, levels)
     .map(patch => Listed { cell: patch.cell, is_full: patch.is_full() })
   Cover { cells, usable_km2 }
 }
 
+// These are patches of one scene, and could be listed together.
+spec fn are_fit(patches: [Patch], budget: Budget, levels: Levels) -> Bool {
+  patches.size <= budget and are_apart(patches) and every patch in patches {
+    levels.min <= patch.cell.level <= levels.max
+      and patch.has_ground()
+      and patch.scene == patches[0].scene
+  }
+}
+
 // Makes the planned splits. It keeps to the budget itself, so that the plan needn't be trusted.
-fn refined(take root: Patch, splits: Set<Cell>, budget: Budget, max_level: Level) -> List<Patch> {
-  proved require root.cell.level <= max_level and root.has_ground()
-  claim result.size <= budget and are_apart(result)
-  claim every patch in result { patch.scene == (old root).scene }
-  claim every patch in result { patch.cell.level <= max_level and patch.has_ground() }
-  claim every point: Point {
-    if (old root).needs(point) { any_covers(result, point) }
+fn refined(
+  take roots: List<Patch>,
+  splits: Set<Cell>,
+  budget: Budget,
+  levels: Levels,
+) -> List<Patch> {
+  proved require are_fit(roots, budget, levels)
+  claim are_fit(result, budget, levels)
+  claim every patch in result {
+    any root in old roots { patch.scene == root.scene }
   }
 
-  var patches: List<Patch> = [root], at = 0
+  claim every point: Point {
+    if any root in old roots { root.needs(point) } { any_covers(result, point) }
+  }
+
+  var patches = roots, at = 0
   while at < patches.size {
-    invariant patches.size <= budget and are_apart(patches)
-    invariant every patch in patches { patch.scene == (old root).scene }
-    invariant every patch in patches { patch.cell.level <= max_level and patch.has_ground() }
-    invariant every point: Point {
-      if (old root).needs(point) { any_covers(patches, point) }
+    invariant are_fit(patches, budget, levels)
+    invariant every patch in patches {
+      any root in old roots { patch.scene == root.scene }
     }
 
-    if splits.has(patches[at].cell) and patches[at].cell.level < max_level {
-      parts = patches[at].parts(max_level)
+    invariant every point: Point {
+      if any root in old roots { root.needs(point) } { any_covers(patches, point) }
+    }
+
+    if splits.has(patches[at].cell) and patches[at].cell.level < levels.max {
+      parts = patches[at].parts(levels.max)
       if patches.size - 1 + parts.size <= budget {
         swap_in(edit patches, at, parts)
         continue

@@ -1,4 +1,5 @@
 import ./footprint { Polygon }
+import ./grid { Level }
 import ./sketches { Sketch, box, is_in_cell }
 import ./sweep
 import ./target { Hundredths }
@@ -6,9 +7,13 @@ import ./target { Hundredths }
 type TestBudget = Int where 1 <= it <= 200
 
 test "a sketch's cells keep every rule" (sketch: Sketch, budget: TestBudget, max_level: Level) {
-  cells = Cover.of(sketch.edges(), budget, max_level).cells
+  expect_every_rule(sketch, budget, Levels { max: max_level })
+}
+
+fn expect_every_rule(sketch: Sketch, budget: Budget, levels: Levels) {
+  cells = Cover.of(sketch.edges(), budget, levels).cells
   expect cells.size <= budget
-  expect cells.all(listed => listed.cell.level <= max_level)
+  expect cells.all(listed => levels.min <= listed.cell.level <= levels.max)
 
   keys = cells.map(listed => listed.cell.key()).sorted()
   for at in 1..keys.size { expect not keys[at].starts_with(keys[at - 1]) }
@@ -27,12 +32,12 @@ test "a sketch's cells keep every rule" (sketch: Sketch, budget: TestBudget, max
 test "each of a sketch's cells has some usable area" (sketch: Sketch, budget: TestBudget) {
   edges = sketch.edges(margin: each(0, 125))
   ground = sweep.usable_ground(edges)
-  cells = Cover.of(edges, budget, 24).cells
+  cells = Cover.of(edges, budget, Levels {}).cells
   expect cells.all(listed => area.within(ground, listed.cell) > 0)
 }
 
 fn cover_of(outline: Polygon, clouds: [Polygon], budget: Budget, max_level: Level = 24) -> Cover {
-  Cover.of(footprint.edges_of([outline], clouds), budget, max_level)
+  Cover.of(footprint.edges_of([outline], clouds), budget, Levels { max: max_level })
 }
 
 fn Cover.keys(self) -> List<Text> { @cells.map(listed => listed.cell.key()).sorted() }
@@ -98,25 +103,31 @@ test "with the recommended margin, a cloud that was clipped to the outline leave
   outline = sketches.polygon(corners.map(((x, y)) => (F64(x) / 1e6, F64(y) / 1e6)))
   cloud = sketches.polygon(clipped.map(((x, y)) => (F64(x) / 1e6, F64(y) / 1e6)))
   edges = footprint.edges_of([outline], [cloud], grid.from_degrees(0.000002))
-  expect Cover.of(edges, 64, 24).cells.is_empty()
+  expect Cover.of(edges, 64, Levels {}).cells.is_empty()
 }
 
 fn Cover.written(self) -> Hundredths {
   Hundredths.read((@areas().overstatement() else 0).to_fixed(2)) else panic("it's no sliver")
 }
 
+fn root_count(edges: [Edge], levels: Levels) -> Int {
+  whole = Patch.whole(edges).tightened(levels.max) else return 0
+  roots_of(whole, levels).size
+}
+
 // Takes what a budget reaches with no target as the target, and then a hundredth less.
-fn expect_agrees_with_budgets(edges: [Edge], budget: Budget, limit: Budget, max_level: Level) {
-  reached = Cover.of(edges, budget, max_level).written()
+fn expect_agrees_with_budgets(edges: [Edge], budget: Budget, limit: Budget, levels: Levels) {
+  least = root_count(edges, levels)
+  reached = Cover.of(edges, budget, levels).written()
   for percent in [reached, reached - 0.01] {
     goal = Target.of(percent) else continue
-    cover = Cover.of(edges, limit, max_level, goal)
+    cover = Cover.of(edges, limit, levels, goal)
     count = cover.cells.size
     if cover.written() > goal {
-      expect cover == Cover.of(edges, limit, max_level)
-    } else if count > 1 {
-      expect cover.areas().listed <= Cover.of(edges, count, max_level).areas().listed * (1 + 1e-13)
-      expect Cover.of(edges, count - 1, max_level).written() > goal
+      expect cover == Cover.of(edges, limit, levels)
+    } else if count > least {
+      expect cover.areas().listed <= Cover.of(edges, count, levels).areas().listed * (1 + 1e-13)
+      expect Cover.of(edges, count - 1, levels).written() > goal
     }
   }
 }
@@ -126,18 +137,70 @@ test "a target gets the least budget that meets it, or else the cover with no ta
   budget: TestBudget,
   limit: TestBudget,
 ) {
-  expect_agrees_with_budgets(sketch.edges(), budget, limit, each(11, 24))
+  expect_agrees_with_budgets(sketch.edges(), budget, limit, Levels { max: each(11, 24) })
 }
 
 // One cell overstates these by exactly 40.625%.
 test "an overstatement that's halfway between two hundredths is judged as it's written" {
   (side, row) = (45 / F64(1 << each(0..6)), F64(each(-2..2)))
   edges = footprint.edges_of([box(0, row * side, side * 32 / 45, (row + 1) * side)], [])
-  expect_agrees_with_budgets(edges, 1, Int.max_value(), 24)
+  expect_agrees_with_budgets(edges, 1, Int.max_value(), Levels {})
 }
 
 test "ground that has no area meets any target with one cell" {
   edges = footprint.edges_of([box(1, 89.999999999, 2, 90)], [])
-  cover = Cover.of(edges, 64, 24, 0)
+  cover = Cover.of(edges, 64, Levels {}, 0)
   expect cover.cells.size == 1 and cover.areas().overstatement() is none
+}
+
+type Extra = Int where 0 <= it <= 60
+
+test "with a coarsest level, any budget that's enough for it keeps every rule" (
+  sketch: Sketch,
+  extra: Extra,
+) {
+  min = sketch.board_level() + each(0, 3)
+  levels = Levels { min, max: each(min, 24) }
+  least = root_count(sketch.edges(), levels)
+  expect_every_rule(sketch, max(least + extra, 1), levels)
+  expect check_budget(sketch.edges(), max(least, 1), levels) succeeds
+  if least > 1 {
+    expect Cover.of(sketch.edges(), least - 1, levels, each(none, 10_000)) fails OverBudget { .. }
+    expect check_budget(sketch.edges(), least - 1, levels) fails OverBudget { .. }
+  }
+}
+
+test "with a coarsest level too, a target gets the least budget that meets it" (
+  sketch: Sketch,
+  extra: Extra,
+  limit: Extra,
+) {
+  levels = Levels { min: sketch.board_level() + each(1, 3) }
+  least = max(root_count(sketch.edges(), levels), 1)
+  expect_agrees_with_budgets(sketch.edges(), least + extra, least + limit, levels)
+}
+
+test "a full cell that's too coarse is listed as its quarters" {
+  edges = footprint.edges_of([box(-1, -1, 46, 46)], [])
+  cells = Cover.of(edges, 16, Levels { min: 4 }).cells
+  expect cells.filter(listed => listed.is_full).map(listed => listed.cell.key()).sorted()
+    == ["1200", "1201", "1202", "1203"]
+  expect Cover.of(edges, 15, Levels { min: 4 }) fails OverBudget { budget: 15 }
+}
+
+test "ground that has no area meets any target with as few cells as the coarsest level allows" {
+  edges = footprint.edges_of([box(1, 89.999999999, 2, 90)], [])
+  cover = Cover.of(edges, 64, Levels { min: 10 }, 0)
+  expect cover.cells.size == 4 and cover.areas().overstatement() is none
+}
+
+// Shapes that are a few units wide have hairlines, which a split may drop.
+test "a scene of hairlines is refused by the check just if it can't be listed" (
+  corners: [(Meridian, Parallel); 4],
+  budget: TestBudget,
+) {
+  outline = sketches.polygon(corners.map(((x, y)) => (F64(x) * 2.5e-13, F64(y) * 22.5)))
+  (edges, levels) = (footprint.edges_of([outline], []), Levels { min: each(3, 7), max: 12 })
+  expect (check_budget(edges, budget, levels) succeeds)
+    == (Cover.of(edges, budget, levels, each(none, 50)) succeeds)
 }

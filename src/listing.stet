@@ -2,7 +2,7 @@
 import json { Json }
 import ./cover { Areas, Cover, Listed }
 import ./footprint { has_ground, is_clear, is_in_layer, is_usable }
-import ./grid { Cell, Level, Point, key_holds }
+import ./grid { Cell, Levels, Point, key_holds }
 import ./margin { Margin }
 import ./plan { Budget }
 import ./scene { Scene }
@@ -23,86 +23,107 @@ pub data Listing {
 pub fn Listing.of(
   scene: Scene,
   default_budget: Budget,
-  max_level: Level,
+  levels: Levels,
   cloud_margin: Margin,
   default_target: Target?,
 ) -> Listing {
   spec edges = footprint.edges_of(scene.outline, scene.clouds, cloud_margin)
 
+  // With no coarsest level, every scene is listed.
+  claim if levels.min == 0 { succeeds }
+
   // Every usable point on the map is in one of the cells.
-  claim every point: Point {
-    if grid.world.holds(point) and is_usable(edges, point) { result.cells_at(point) == 1 }
+  claim if succeeds {
+    every point: Point {
+      if grid.world.holds(point) and is_usable(edges, point) { result.cells_at(point) == 1 }
+    }
   }
 
   // The margin loses no ground that's further than that from the clouds' edges.
   spec cloud_edges = footprint.written_edges(scene.clouds)
-  claim every point: Point {
-    if grid.world.holds(point)
-        and is_in_layer(edges, :outline, point)
-        and not is_in_layer(edges, :cloud, point)
-        and not margin.is_near(cloud_edges, point, cloud_margin) {
-      result.cells_at(point) == 1
+  claim if succeeds {
+    every point: Point {
+      if grid.world.holds(point)
+          and is_in_layer(edges, :outline, point)
+          and not is_in_layer(edges, :cloud, point)
+          and not margin.is_near(cloud_edges, point, cloud_margin) {
+        result.cells_at(point) == 1
+      }
     }
   }
 
   // No point in a full cell is nearer than that.
-  claim every key in result.full_cells {
-    every point: Point {
-      if cloud_margin > 0 and key_holds(key, point) {
-        not margin.is_near(cloud_edges, point, cloud_margin - 1)
+  claim if succeeds {
+    every key in result.full_cells {
+      every point: Point {
+        if cloud_margin > 0 and key_holds(key, point) {
+          not margin.is_near(cloud_edges, point, cloud_margin - 1)
+        }
       }
     }
   }
 
   // No point is in two cells.
-  claim every point: Point { result.cells_at(point) <= 1 }
+  claim if succeeds {
+    every point: Point { result.cells_at(point) <= 1 }
+  }
 
   // Every point in a full cell is usable.
-  claim every key in result.full_cells {
-    every point: Point {
-      if key_holds(key, point) { is_usable(edges, point) }
+  claim if succeeds {
+    every key in result.full_cells {
+      every point: Point {
+        if key_holds(key, point) { is_usable(edges, point) }
+      }
     }
   }
 
   // A full cell avoids all clouds and edges.
-  claim every key in result.full_cells {
-    any cell: Cell { cell.is_named(key) and is_clear(edges, cell) }
-  }
-
-  // A partial cell doesn't, but it has a usable point or a hairline.
-  claim every key in result.partial_cells {
-    any cell: Cell {
-      cell.is_named(key) and not is_clear(edges, cell) and has_ground(edges, cell)
+  claim if succeeds {
+    every key in result.full_cells {
+      any cell: Cell { cell.is_named(key) and is_clear(edges, cell) }
     }
   }
 
-  // No cell is finer than the level that was asked for.
-  claim every key in result.full_cells + result.partial_cells { key.size <= max_level }
+  // A partial cell doesn't, but it has a usable point or a hairline.
+  claim if succeeds {
+    every key in result.partial_cells {
+      any cell: Cell {
+        cell.is_named(key) and not is_clear(edges, cell) and has_ground(edges, cell)
+      }
+    }
+  }
+
+  // No cell is coarser or finer than the levels that were asked for.
+  claim if succeeds {
+    every key in result.full_cells + result.partial_cells { levels.min <= key.size <= levels.max }
+  }
 
   // A scene's own budget comes before the command line's.
-  claim result.full_cells.size + result.partial_cells.size <= (scene.budget else default_budget)
+  claim if succeeds {
+    result.full_cells.size + result.partial_cells.size <= (scene.budget else default_budget)
+  }
 
   // So does its own target, which it's said to meet just if it does.
-  claim result.verdict?.target == (scene.target else default_target)
-  claim if result.verdict is some(verdict) { verdict.is_met == result.areas.meets(verdict.target) }
+  claim if succeeds { result.verdict?.target == (scene.target else default_target) }
+  claim if succeeds and result.verdict is some(verdict) {
+    verdict.is_met == result.areas.meets(verdict.target)
+  }
 
   // The line has those two lists and that verdict, under the scene's id.
-  claim any written: Line {
-    result.line == written.text()
-      and written.id == scene.id
-      and written.full_cells == result.full_cells
-      and written.partial_cells == result.partial_cells
-      and (written.meets_target else none) == result.verdict?.is_met
+  claim if succeeds {
+    any written: Line {
+      result.line == written.text()
+        and written.id == scene.id
+        and written.full_cells == result.full_cells
+        and written.partial_cells == result.partial_cells
+        and (written.meets_target else none) == result.verdict?.is_met
+    }
   }
 
   budget = scene.budget else default_budget
   target = scene.target else default_target
-  cover = Cover.of(
-    footprint.edges_of(scene.outline, scene.clouds, cloud_margin),
-    budget,
-    max_level,
-    target,
-  )
+  cover =
+    Cover.of(footprint.edges_of(scene.outline, scene.clouds, cloud_margin), budget, levels, target)
   areas = cover.areas()
   verdict = target.map(goal => Verdict { target: goal, is_met: areas.meets(goal) })
   line = Line {

@@ -1,10 +1,12 @@
-// footprints CATALOG --out FILE [--budget N] [--max-level N] [--cloud-margin DEGREES]
-//   [--target PERCENT] [--total-budget N]
+// footprints CATALOG --out FILE [--budget N] [--min-level N] [--max-level N]
+//   [--cloud-margin DEGREES] [--target PERCENT] [--total-budget N]
 import cli
 import io
 import system
 import ./catalog
-import ./grid { Level }
+import ./cover { OverBudget }
+import ./footprint
+import ./grid { Level, Levels }
 import ./listing { Listing }
 import ./margin { Margin }
 import ./output
@@ -20,12 +22,13 @@ claim never uses files except [files.read, io.save_with]
 // No file is saved until it has been found fit to replace.
 claim before io.save_with(path, _, _) { output.check_replaceable(path) returned _ }
 
-// Every scene is listed with the budget, the level, the margin and the target that were read from
+// Every scene is listed with the budget, the levels, the margin and the target that were read from
 // the command line. With a total budget, the target is the one that was found for it.
-claim before Listing.of(_, budget, max_level, margin, target) {
+claim before Listing.of(_, budget, levels, margin, target) {
   any cli.read<Options>(_, _, _, _, _) returned options {
     budget == options.budget
-      and max_level == options.max_level
+      and levels.min == options.min_level
+      and levels.max == options.max_level
       and margin == options.margin()
       and if options.total_budget is some(total) {
         any Archive.shared_target(_, given, lowest) returned found {
@@ -42,14 +45,16 @@ data Options {
   catalog: cli.FileOrDash,  // a FeatureCollection, or a Feature on each line; - is standard input
   out: cli.File,  // where to write the new catalog
   budget: Budget = 64,  // the most cells for a scene that has no cell_budget property
+  min_level: Level = 0,  // the level of the largest cells to use
   max_level: Level = grid.finest_level,  // the level of the smallest cells to use
   cloud_margin: Degrees = 0,  // also count the ground this near to a cloud's edges as unusable
   target: Target?,  // use the fewest cells that overstate a scene by no more than this
   total_budget: Budget?,  // use the lowest target at which the catalog has at most this many cells
-}
+} where min_level <= max_level, "--min-level is above --max-level"
 
 type Degrees = F64 where 0 <= it <= 1, "must be a number from 0 to 1"
 
+fn Options.levels(self) -> Levels { Levels { min: @min_level, max: @max_level } }
 fn Options.margin(self) -> Margin { grid.from_degrees(@cloud_margin) }
 
 Options is cli.Cli {
@@ -60,7 +65,7 @@ Options is cli.Cli {
   target as "--target PERCENT"
 }
 
-type Refusal = output_is_input | mistakes(Int)
+type Refusal = output_is_input | mistakes(Int) | over_budget(Int)
 
 // Opens the catalog, unless saving the output would replace it.
 fn open_catalog(options: Options) -> io.Reader {
@@ -77,20 +82,40 @@ fn open_catalog(options: Options) -> io.Reader {
   redirected.into_reader()
 }
 
-// Reports every mistake, and then fails if there were any.
-fn each_scene<E>(take input: io.Reader, handle: fn(Scene) fails E) {
-  var mistake_count = 0
+fn check_budget(scene: Scene, options: Options) {
+  if options.min_level == 0 { return }
+
+  edges = footprint.edges_of(scene.outline, scene.clouds, options.margin())
+  cover.check_budget(edges, scene.budget else options.budget, options.levels())
+}
+
+// Reports every mistake, or else every scene that's over its budget, and then fails if there were
+// any.
+fn each_scene<E>(take input: io.Reader, options: Options, handle: fn(Scene) fails E | OverBudget) {
+  var mistake_count = 0, over_budget = List<(Text, Budget)>()
   catalog.each_entry(input, entry => match entry {
     :mistake(message) => {
       Log.line("footprints: {system.unquoted_line(message)}")
       mistake_count += 1
     }
 
-    // After a mistake, the rest is only read for more of them.
-    :scene(scene) => if mistake_count == 0 { handle(scene) }
+    // After either kind of trouble, the rest is only read for more.
+    :scene(scene) => if mistake_count == 0 {
+      {
+        if over_budget.is_empty() { handle(scene) } else { check_budget(scene, options) }
+      } catch OverBudget(over) {
+        over_budget.push((scene.id, over.budget))
+      }
+    }
   })
 
   if mistake_count > 0 { fail Refusal.mistakes(mistake_count) }
+
+  for (id, budget) in over_budget {
+    Log.line("footprints: scene {id}: --min-level takes more cells than its budget of {budget}")
+  }
+
+  if over_budget.size > 0 { fail Refusal.over_budget(over_budget.size) }
 }
 
 // Returns the shared target, if there's a total budget. Only then are the scenes kept in memory.
@@ -99,17 +124,24 @@ fn each_listing(
   options: Options,
   handle: fn(Listing) fails io.Error,
 ) -> Target? {
-  (budget, max_level, margin) = (options.budget, options.max_level, options.margin())
+  (budget, levels, margin) = (options.budget, options.levels(), options.margin())
   total = options.total_budget else {
-    each_scene(input, scene => handle(Listing.of(scene, budget, max_level, margin, options.target)))
+    each_scene(input, options, scene => {
+      handle(Listing.of(scene, budget, levels, margin, options.target))
+    })
+
     return none
   }
 
   var scenes = List<Scene>(), cell_count = 0
-  each_scene(input, scene => scenes.push(scene))
-  target = Archive { scenes, budget, max_level, margin }.shared_target(total, options.target else 0)
+  each_scene(input, options, scene => {
+    check_budget(scene, options)
+    scenes.push(scene)
+  })
+
+  target = Archive { scenes, budget, levels, margin }.shared_target(total, options.target else 0)
   for scene in scenes {
-    listing = Listing.of(scene, budget, max_level, margin, target)
+    listing = Listing.of(scene, budget, levels, margin, target)
     cell_count += listing.full_cells.size + listing.partial_cells.size
     if cell_count > total { panic("the catalog fits at its shared target") }
     handle(listing)
@@ -147,6 +179,9 @@ fn main() -> u8 {
     return match e {
       Refusal(:mistakes(count)) =>
         io.report(1, "footprints: nothing was written; mistakes in the catalog: {count}")
+      Refusal(:over_budget(count)) =>
+        io.report(2, "footprints: nothing was written; scenes over their budgets: {count}")
+      OverBudget(_) => panic("a scene that's over its budget is found as it's read")
       Refusal(:output_is_input) =>
         io.report(2, "footprints: --out is the catalog that's being read")
       TooSmall(total) => io.report(

@@ -14,9 +14,7 @@ fn keys_with_area(ground: [Trapezoid], cell: Cell, level: Level) -> List<Text> {
 }
 
 test "there's one root in each cell of the coarsest level that has ground" (sketch: Sketch) {
-  // The board is from less than one cell wide to about 16.
-  level = each(0..4)
-    + if sketch.place is :pampas { 10 } else if sketch.place is :over_date_line { 3 } else { 6 }
+  level = sketch.board_level() + each(0..=4)
   levels = Levels { min: level, max: each(level, 24) }
   patch = Patch.whole(sketch.edges()).tightened(levels.max) else return
   roots = roots_of(patch, levels)

@@ -57,6 +57,13 @@ pub fn Sketch.point_at(self, spot: Spot) -> Point {
   Point { x: if x > half_turn { x - full_turn } else { x }, y }
 }
 
+// A cell of this level is about as wide as the board.
+pub fn Sketch.board_level(self) -> Level {
+  var level: Level = 0
+  while full_turn >> (level + 1) >= 8 * @place.square { level += 1 }
+  level
+}
+
 pub fn Sketch.outlines(self) -> List<Shape> {
   if @more_outline is some(more) { [@outline, more] } else { [@outline] }
 }

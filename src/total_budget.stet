@@ -5,14 +5,14 @@
 // every scene's own budget.
 import ./cover { Areas, Cover }
 import ./footprint
-import ./grid { Level }
+import ./grid { Levels }
 import ./margin { Margin }
 import ./plan { Budget }
 import ./scene { Scene }
 import ./target { Hundredths, Target, loosest, rounding }
 
 // The scenes, and the options that they're listed with.
-pub data Archive { scenes: [Scene], budget: Budget, max_level: Level, margin: Margin }
+pub data Archive { scenes: [Scene], budget: Budget, levels: Levels, margin: Margin }
 
 pub data TooSmall { needed: Int }
 
@@ -63,7 +63,7 @@ fn Tally.trial(self) -> Trial { Trial { target: @target, cell_count: @cell_count
 
 // Covers only the scenes that may have changed since a tally at a looser target.
 fn Archive.tally(self, target: Target, looser: read Tally?) -> Tally {
-  claim result.target == target
+  claim if succeeds { result.target == target }
 
   outcomes = List.filled_by(@scenes.size, at => {
     scene = @scenes[at]
@@ -75,7 +75,7 @@ fn Archive.tally(self, target: Target, looser: read Tally?) -> Tally {
     }
 
     edges = footprint.edges_of(scene.outline, scene.clouds, @margin)
-    cover = Cover.of(edges, scene.budget else @budget, @max_level, scene.target else target)
+    cover = Cover.of(edges, scene.budget else @budget, @levels, scene.target else target)
     Outcome { cell_count: cover.cells.size, areas: cover.areas() }
   })
 

@@ -21,13 +21,13 @@ fn scene_of(outline: [footprint.Polygon]) -> Scene {
 // Counts the keys that a run with this `--target` writes.
 fn Archive.cells_at(self, target: Target) -> Int {
   @scenes.sum(scene => {
-    listing = Listing.of(scene, @budget, @max_level, @margin, target)
+    listing = Listing.of(scene, @budget, @levels, @margin, target)
     listing.full_cells.size + listing.partial_cells.size
   })
 }
 
 fn expect_lowest(archive: Archive, total: Budget, lowest: Target) {
-  found = archive.shared_target(total, lowest) catch e {
+  found = archive.shared_target(total, lowest) catch TooSmall(e) {
     expect e.needed == archive.cells_at(10_000) and e.needed > total
     return
   }
@@ -49,7 +49,7 @@ test "a catalog fits at its shared target, and not below it, in either order" (
 ) {
   scenes = catalog.map(drawn => drawn.scene())
   (max_level, margin) = each((24, 0), (11, grid.degree / 50))
-  archive = Archive { scenes, budget, max_level, margin }
+  archive = Archive { scenes, budget, levels: Levels { max: max_level }, margin }
   expect_lowest(archive, 1 + share * scenes.size / 2, Hundredths.units(10 * Int(lowest)))
 }
 
@@ -58,13 +58,13 @@ test "the same goes for tiny scenes, and for overstatements halfway between two 
   tiny = sketches.polygon([(1, y), (1 + size, y + size / 3), (1 + size / 4, y + size)])
   scenes = [scene_of([each(tiny, box(0, y - 1.40625, 1, y))])]
   for total in 1..=12 {
-    expect_lowest(Archive { scenes, budget: 20, max_level: 24, margin: 0 }, total, 0)
+    expect_lowest(Archive { scenes, budget: 20, levels: Levels {}, margin: 0 }, total, 0)
   }
 }
 
 test "a total that's small is found quickly, however generous a scene's budget" {
   scenes = [scene_of([box(1, 1, 2.1, 2.3)])]
-  archive = Archive { scenes, budget: Int.max_value(), max_level: 24, margin: 0 }
+  archive = Archive { scenes, budget: Int.max_value(), levels: Levels {}, margin: 0 }
   found = archive.shared_target(100, 0)
   expect archive.cells_at(found) <= 100 < archive.cells_at(found - 0.01)
 }
@@ -78,16 +78,32 @@ test "a sample that's unlike the rest doesn't change the answer" {
     other
   })
 
-  expect_lowest(Archive { scenes, budget: 20, max_level: 12, margin: 0 }, each(100, 1000), 0)
+  expect_lowest(
+    Archive { scenes, budget: 20, levels: Levels { max: 12 }, margin: 0 },
+    each(100, 1000),
+    0,
+  )
 }
 
 test "a catalog fits even beside a pole, where a miss has fewer cells than a looser target" {
   scenes = [scene_of([sketches.polygon([(1, -90), (1.0003, -90), (1.0001, -89.9998)])])]
-  archive = Archive { scenes, budget: 64, max_level: 24, margin: 0 }
+  archive = Archive { scenes, budget: 64, levels: Levels {}, margin: 0 }
   expect archive.cells_at(0) < archive.cells_at(50)
   for total in 1..=40 {
     found = archive.shared_target(total, 0)
     expect archive.cells_at(found) <= total
     expect found == 0 or archive.cells_at(found - 0.01) > total
   }
+}
+
+test "with a coarsest level too, a catalog fits at its shared target, and not below it" (
+  sketches: [Sketch; 2],
+  share: SmallBudget,
+) {
+  scenes = sketches.map(sketch => {
+    Drawn { sketch: Sketch { ..sketch, place: :pampas }, budget: none, hundredths: none }.scene()
+  })
+
+  archive = Archive { scenes, budget: 50, levels: Levels { min: each(10, 11) }, margin: 0 }
+  expect_lowest(archive, 2 * share, 0)
 }
