@@ -87,12 +87,19 @@ pub fn Cover.of(edges: [Edge], budget: Budget, levels: Levels, target: Target? =
   Cover.after(plan.cells_to_split(roots, budget, levels.max), roots, usable_km2, budget, levels)
 }
 
-// Fails just if `Cover.of` would, and takes far less time.
-pub fn check_budget(edges: [Edge], budget: Budget, levels: Levels) {
+pub data Outcome { cell_count: Int = 0, areas: Areas = Areas {} }
+
+// Measures the cover that has the fewest cells, without making them. It fails just if `Cover.of`
+// would.
+pub fn coarsest(edges: [Edge], budget: Budget, levels: Levels) -> Outcome {
   proved require are_closed(edges)
 
-  whole = Patch.whole(edges).tightened(levels.max) else return
-  if count_roots(whole, levels, budget) is none { fail OverBudget { budget } }
+  whole = Patch.whole(edges).tightened(levels.max) else return Outcome {}
+  count = count_roots(whole, levels, budget) else fail OverBudget { budget }
+  Outcome {
+    cell_count: count.cell_count,
+    areas: Areas { usable: whole.usable_km2(), listed: count.km2 },
+  }
 }
 
 // A scene that misses its target has the cells that it would have with no target, which miss too.

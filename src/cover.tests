@@ -163,10 +163,10 @@ test "with a coarsest level, any budget that's enough for it keeps every rule" (
   levels = Levels { min, max: each(min, 24) }
   least = root_count(sketch.edges(), levels)
   expect_every_rule(sketch, max(least + extra, 1), levels)
-  expect check_budget(sketch.edges(), max(least, 1), levels) succeeds
+  expect coarsest(sketch.edges(), max(least, 1), levels).cell_count == least
   if least > 1 {
     expect Cover.of(sketch.edges(), least - 1, levels, each(none, 10_000)) fails OverBudget { .. }
-    expect check_budget(sketch.edges(), least - 1, levels) fails OverBudget { .. }
+    expect coarsest(sketch.edges(), least - 1, levels) fails OverBudget { .. }
   }
 }
 
@@ -201,6 +201,6 @@ test "a scene of hairlines is refused by the check just if it can't be listed" (
 ) {
   outline = sketches.polygon(corners.map(((x, y)) => (F64(x) * 2.5e-13, F64(y) * 22.5)))
   (edges, levels) = (footprint.edges_of([outline], []), Levels { min: each(3, 7), max: 12 })
-  expect (check_budget(edges, budget, levels) succeeds)
+  expect (coarsest(edges, budget, levels) succeeds)
     == (Cover.of(edges, budget, levels, each(none, 50)) succeeds)
 }

@@ -86,7 +86,7 @@ fn check_budget(scene: Scene, options: Options) {
   if options.min_level == 0 { return }
 
   edges = footprint.edges_of(scene.outline, scene.clouds, options.margin())
-  cover.check_budget(edges, scene.budget else options.budget, options.levels())
+  _ = cover.coarsest(edges, scene.budget else options.budget, options.levels())
 }
 
 // Reports every mistake, or else every scene that's over its budget, and then fails if there were

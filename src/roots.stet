@@ -1,6 +1,7 @@
 // A scene's roots are the fewest cells that cover it with none too coarse. There's one for each
 // cell of the coarsest level that has ground, tightened, and every listing comes from splitting
 // them.
+import ./area
 import ./grid { Levels, Point }
 import ./patch { Patch, any_covers, are_apart }
 
@@ -28,18 +29,28 @@ pub fn roots_of(take patch: Patch, levels: Levels) -> List<Patch> {
   roots
 }
 
-// Counts the roots without keeping them, since there may be trillions. It's none as soon as there
-// are more than the limit.
-pub fn count_roots(patch: Patch, levels: Levels, limit: Int) -> Int? {
+pub data Count { cell_count: Int = 0, km2: F64 = 0 }
+
+// Counts the roots and their area without keeping them, since there may be trillions. It's none as
+// soon as there are more than the limit.
+pub fn count_roots(patch: Patch, levels: Levels, limit: Int) -> Count? {
   claim if patch.cell.level >= levels.min and limit >= 1 { result is not none }
 
   depth = max(levels.min - patch.cell.level, 0)
   if depth == 0 or patch.is_full() {
     cell_count = 1 << (2 * depth)
-    return if cell_count <= limit { cell_count } else { none }
+    return if cell_count <= limit {
+      Count { cell_count, km2: area.of_cell(patch.cell) }
+    } else {
+      none
+    }
   }
 
-  var total = 0
-  for part in patch.parts(levels.max) { total += try count_roots(part, levels, limit - total) }
+  var total = Count {}
+  for part in patch.parts(levels.max) {
+    more = try count_roots(part, levels, limit - total.cell_count)
+    total = Count { cell_count: total.cell_count + more.cell_count, km2: total.km2 + more.km2 }
+  }
+
   total
 }

@@ -21,7 +21,9 @@ test "there's one root in each cell of the coarsest level that has ground" (sket
   expect roots.map(root => copy root.cell.key()[..level]).sorted()
     == keys_with_area(sweep.usable_ground(sketch.edges()), grid.world, level)
 
-  expect count_roots(patch, levels, roots.size) == roots.size
+  count = count_roots(patch, levels, roots.size) else panic("they're within the limit")
+  expect count.cell_count == roots.size
+  expect (count.km2 - roots.sum(root => area.of_cell(root.cell))).abs() <= 1e-12 * count.km2
   expect count_roots(patch, levels, roots.size - 1) is none
 }
 

@@ -3,7 +3,7 @@
 // A lower target takes at least as many cells, except beside a pole (see NOTES.md), so this closes
 // in on it by trying targets. It starts from the loosest, since one that's far too low could use up
 // every scene's own budget.
-import ./cover { Areas, Cover }
+import ./cover { Areas, Cover, Outcome }
 import ./footprint
 import ./grid { Levels }
 import ./margin { Margin }
@@ -55,7 +55,6 @@ fn Archive.sampled_target(self, total: Budget, lowest: Target) -> Target? {
 
 // How each scene comes out at one shared target.
 data Tally { target: Target, outcomes: List<Outcome> }
-data Outcome { cell_count: Int, areas: Areas }
 data Trial { target: Target, cell_count: Int }
 
 fn Tally.cell_count(self) -> Int { @outcomes.sum(outcome => outcome.cell_count) }
@@ -69,13 +68,22 @@ fn Archive.tally(self, target: Target, looser: read Tally?) -> Tally {
     scene = @scenes[at]
     if looser is some(known) {
       outcome = known.outcomes[at]
-      if scene.target is not none or outcome.lasts(from: known.target, down_to: target) {
+      if scene.target is not none or lasts(outcome, from: known.target, down_to: target) {
         return outcome
       }
     }
 
     edges = footprint.edges_of(scene.outline, scene.clouds, @margin)
-    cover = Cover.of(edges, scene.budget else @budget, @levels, scene.target else target)
+    (budget, goal) = (scene.budget else @budget, scene.target else target)
+
+    // Until the catalog is known to fit, a coarsest level may call for more cells than memory
+    // holds.
+    if looser is none and @levels.min > 0 {
+      fewest = cover.coarsest(edges, budget, @levels)
+      if surely_meets(fewest.areas, goal) { return fewest }
+    }
+
+    cover = Cover.of(edges, budget, @levels, goal)
     Outcome { cell_count: cover.cells.size, areas: cover.areas() }
   })
 
@@ -84,9 +92,12 @@ fn Archive.tally(self, target: Target, looser: read Tally?) -> Tally {
 
 // A miss stays a miss. The fewest cells for one target are also the fewest for a lower one that
 // they meet, unless it's so close that rounding decides.
-fn Outcome.lasts(self, from: Target, down_to: Target) -> Bool {
-  not @areas.meets(from)
-    or Areas { ..@areas, listed: @areas.listed * (1 + 2 * rounding) }.meets(down_to)
+fn lasts(outcome: Outcome, from: Target, down_to: Target) -> Bool {
+  not outcome.areas.meets(from) or surely_meets(outcome.areas, down_to)
+}
+
+fn surely_meets(areas: Areas, goal: Target) -> Bool {
+  Areas { ..areas, listed: areas.listed * (1 + 2 * rounding) }.meets(goal)
 }
 
 // A trial is never more than this many times lower than a target that fits, which limits what a bad

@@ -107,3 +107,17 @@ test "with a coarsest level too, a catalog fits at its shared target, and not be
   archive = Archive { scenes, budget: 50, levels: Levels { min: each(10, 11) }, margin: 0 }
   expect_lowest(archive, 2 * share, 0)
 }
+
+test "a total that a coarsest level passes by far is refused without making the cells" {
+  // The scene has some ground in a square of 8,194 by 8,194 cells.
+  (side, over) = (360.0 / 2048, 1e-6)
+  scenes = [scene_of([box(-over, -over, side + over, side + over)])]
+  archive = Archive { scenes, budget: Int.max_value(), levels: Levels { min: 24 }, margin: 0 }
+  expect archive.shared_target(1000, 0) fails TooSmall { needed: 67_141_636 }
+}
+
+test "the least total counts the cells that a scene's own target adds to its roots" {
+  scenes = [Scene { ..scene_of([box(1, 1, 2.1, 2.3)]), target: 10 }]
+  archive = Archive { scenes, budget: 500, levels: Levels { min: 9 }, margin: 0 }
+  expect_lowest(archive, each(1, 9, 500), 0)
+}
