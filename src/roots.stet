@@ -25,7 +25,22 @@ pub fn roots_of(take patch: Patch, levels: Levels) -> List<Patch> {
   if patch.cell.level >= levels.min { return [patch] }
 
   var roots = List<Patch>()
-  for part in patch.parts(levels.max) { roots.append(roots_of(part, levels)) }
+  parts = patch.parts(levels.max)
+  for at, part in parts {
+    invariant are_apart(roots)
+    invariant every root in roots {
+      every later in at..parts.size { root.cell.is_apart_from(parts[later].cell) }
+    }
+
+    invariant every point: Point {
+      every done in 0..at {
+        if parts[done].needs(point) { any_covers(roots, point) }
+      }
+    }
+
+    roots.append(roots_of(part, levels))
+  }
+
   roots
 }
 
