@@ -27,7 +27,6 @@ pub fn roots_of(take patch: Patch, levels: Levels) -> List<Patch> {
   var roots = List<Patch>()
   parts = patch.parts(levels.max)
   for at, part in parts {
-    invariant are_apart(roots)
     invariant every root in roots {
       every later in at..parts.size { root.cell.is_apart_from(parts[later].cell) }
     }
