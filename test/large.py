@@ -169,3 +169,38 @@ for listing, plain, each in zip(shared, listings, scenes):
         assert listing == plain | {"target_percent": target, "meets_target": False}
         misses.append(f"missed {target:.2f}%: {listing['id']}")
 assert report[len(scenes) + 2 :] == misses + [f"targets met: {4200 - len(misses)} of 4200"]
+
+
+def coarsest(listing, level):
+    """Returns the cells of that level that the listing has any part of."""
+    keys = listing["full_cells"] + listing["partial_cells"]
+    assert all(len(key) >= level for key in keys), "a cell is too coarse"
+    return {key[:level] for key in keys}
+
+
+# With a coarsest level, a scene needs a cell for each one of that level that has ground.
+_, level_only = run(lines[1::3], "--min-level", "13", "--max-level", "13")
+report, cut = run(lines[1::3], "--min-level", "13", "--total-budget", "70000")
+target = float(report.pop(len(cut) + 2).removeprefix("shared target: ").removesuffix("%"))
+assert run(lines[1::3], "--min-level", "13", "--target", str(target)) == (report, cut)
+_, lower = run(lines[1::3], "--min-level", "13", "--target", f"{target - 0.01:.2f}")
+assert cell_count(cut) <= 70_000 < cell_count(lower)
+for listing, least, each in zip(cut, level_only, scenes[1::3], strict=True):
+    check(listing, *each)
+    assert coarsest(listing, 13) == coarsest(least, 13)
+
+# A mosaic has over 100,000 of them at level 14, and over 100 billion at level 24.
+outline = [(-68, -40), (-61, -39.9), (-61.1, -33), (-68.1, -33.1), (-68, -40)]
+_, [mosaic] = run([json.dumps(feature(0, 110_000, outline, []))], "--min-level", "14")
+check(mosaic, 110_000, outline, [])
+assert len(coarsest(mosaic, 14)) > 100_000
+
+for budget, reason in (10**9, "scene 0: --min-level"), (10**12, "--total-budget must be at least"):
+    refused = subprocess.run(
+        [os.environ["PROGRAM"], "-", "--out", "new", "--min-level", "24", "--total-budget", "1000"],
+        input=json.dumps(feature(0, budget, outline, [])),
+        text=True,
+        capture_output=True,
+    )
+    assert refused.returncode == 2 and reason in refused.stderr, refused.stderr
+    assert refused.stdout == "" and not os.path.exists("new")
