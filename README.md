@@ -21,6 +21,7 @@ percentage of the usable area.
 |-|-|
 | `-o`, `--out FILE` | Where to write the new catalog. |
 | `-b`, `--budget N` | The most cells for a scene that has no budget of its own. The default is 64. |
+| `--min-level N` | The level of the largest cells, from 0 to `--max-level`. The default is 0. |
 | `--max-level N` | The level of the smallest cells, from 0 to 24. The default is 24, or 2.4 m. |
 | `--cloud-margin DEGREES` | How far to grow the clouds, from 0 to 1. The default is 0. |
 | `--target PERCENT` | Use the fewest cells that overstate a scene by no more than this. |
@@ -29,9 +30,9 @@ percentage of the usable area.
 So that it can't destroy an archive, `--out` replaces an ordinary file only if that's empty, or its
 first line is a JSON object that has `full_cells` and no `geometry`.
 
-It exits with 1 for mistakes in the catalog, 2 for a wrong option, a total budget that's too small
-or a file that can't be read, written or replaced, and 3 if the catalog was written but the report
-couldn't be printed.
+It exits with 1 for mistakes in the catalog, 2 for a wrong option, a budget that's too small for
+`--min-level`, a total budget that's too small or a file that can't be read, written or replaced,
+and 3 if the catalog was written but the report couldn't be printed.
 
 ## Input
 The catalog is a GeoJSON FeatureCollection, or has a Feature on each line. `-` reads standard input.
@@ -80,7 +81,7 @@ while the smooth one stays under 0.3 s.
 A target is a number from 0 to 10000 in whole hundredths. A listing meets it if its overstatement,
 as written with two decimal places, is no higher, or if it has no usable ground. A scene gets the
 fewest cells that meet its target, and with that many, the least false area, within the limit on
-searching that's described below. If its budget or `--max-level` doesn't allow that, it misses, and
+searching that's described below. If its budget or the levels don't allow that, it misses, and
 is listed as it would be with no target. The run still exits with 0.
 
     tmp/main examples/archive.geojson --out tmp/cells.jsonl --target 25
@@ -126,6 +127,38 @@ several targets. These were measured on one core, for 20,000 scenes with three c
 
 With ten times the scenes and the total, the last takes 4 minutes and 200 MB.
 
+## Coarsest level
+With `--min-level N`, no cell is coarser than level N, full or partial, so every key has at least N
+digits. Each scene gets the best of the listings that keep to that, and targets, misses and the
+shared target go by those too. It may equal `--max-level`, for an index that takes just one level.
+
+    tmp/main examples/archive.geojson --out tmp/cells.jsonl --budget 400 --min-level 7
+
+```
+    full  partial     usable km2      false km2  overstated  scene
+      28      172        306.806         22.496       7.33%  buenos-aires
+       0        6       1178.552       2112.979     179.29%  taveuni
+      52      348    1193452.297     267483.908      22.41%  south-pole
+      80      526    1194937.656     269619.384      22.56%  total of 3 scenes
+```
+
+Without it, south-pole has cells of level 6, and the same budget overstates it by only 12.88%.
+
+A scene needs at least one cell for each cell of level N that has any of its usable ground. If
+that's more than its budget, it can't be listed. The run then names every such scene, writes nothing
+and exits with 2. Raise `--budget` or the scene's `cell_budget`, or lower `--min-level`. With the
+default budget, the example gives:
+
+```
+footprints: scene south-pole: --min-level takes more cells than its budget of 64
+footprints: nothing was written; scenes over their budgets: 1
+```
+
+On one core, 20,000 scenes with three clouds each take about as long with `--min-level 13` as
+without, and under a second to be refused at level 24. A scene's cells are all in memory at once, so
+a mosaic of 1.5 million takes 1.5 s and 700 MB. Beyond that, the time grows with the square of the
+budget that's left over: 6 million cells and 300,000 to spare take 8 minutes and 4 GB.
+
 ## Output
 The new catalog has a line of JSON for each scene, in the input's order, with its other properties
 passed on. This is the example's second line, folded:
@@ -165,12 +198,14 @@ be slow, in two ways:
 
 ## What's proved, and what's tested
 These are proved of the keys in `full_cells` and `partial_cells`, read as Output describes, for any
-scene, budget, target, level and margin (`Listing.of` in src/listing.stet). A point here is one whose
-coordinates are whole numbers of the program's unit, about 27 nanometers. It's usable if it's in one
-of the outline's polygons, and in none of the clouds' or their margin, once their rings are laid flat
-on the map. It's in a polygon if it's inside the first ring, and outside that polygon's holes.
+scene, budget, target, levels and margin (`Listing.of` in src/listing.stet). A point here is one
+whose coordinates are whole numbers of the program's unit, about 27 nanometers. It's usable if it's
+in one of the outline's polygons, and in none of the clouds' or their margin, once their rings are
+laid flat on the map. It's in a polygon if it's inside the first ring, and outside that polygon's
+holes.
 
-- Each key names a cell of the grid, at a level no finer than `--max-level`.
+- Each key names a cell of the grid, at a level no coarser than `--min-level` and no finer than
+  `--max-level`.
 - Every usable point is in one of the scene's cells.
 - No point is in two of a scene's cells.
 - A scene has no more cells than its `cell_budget`, or `--budget` if it has none.
@@ -183,6 +218,9 @@ on the map. It's in a polygon if it's inside the first ring, and outside that po
   between two of its neighboring points. The proof doesn't say that a hairline is usable. Tests
   check that the cells of generated scenes each have some usable area, and NOTES.md has the known
   exception.
+
+With `--min-level` above 0, those are proved of the scenes that get a listing. It's proved that with
+0, no scene is refused for its budget.
 
 These are proved of targets. Working out an overstatement, and comparing it with a target, are only
 tested.
@@ -219,7 +257,9 @@ These are only tested:
   lists of keys and `meets_target` are given to the JSON writer.
 - The areas and the report. A script works them out separately for 5,000 scenes.
 - That the best splits are chosen, and the fewest for a target. Tests compare them with every other
-  choice, for budgets up to 12.
+  choice, for budgets up to 12, or up to 4 more than the cells that a scene starts from.
+- That `--min-level` refuses only the scenes that it has to, and that nothing is written then. Tests
+  compare the cells that it calls for with those of that level that have some usable area.
 - That the shared target is the lowest that fits, in any order, and that every scene is written at
   it. NOTES.md has an exception to the first, for ground within about 100 m of a pole.
 - That the rest of a run doesn't crash, and that a run ends, writes nothing after a mistake, and
