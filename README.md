@@ -197,33 +197,33 @@ be slow, in two ways:
   and west sides. 40,000 small clouds take 2 s, but 1,000 large ones that overlap take 30 s.
 
 ## What's proved, and what's tested
-These are proved of the keys in `full_cells` and `partial_cells`, read as Output describes, for any
-scene, budget, target, levels and margin (`Listing.of` in src/listing.stet). A point here is one
-whose coordinates are whole numbers of the program's unit, about 27 nanometers. It's usable if it's
-in one of the outline's polygons, and in none of the clouds' or their margin, once their rings are
-laid flat on the map. It's in a polygon if it's inside the first ring, and outside that polygon's
-holes.
+The proofs start once a scene's rings have been laid flat on the map, which splits them at the date
+line and closes them around a pole. That a ring still holds the right ground then is only tested.
+
+A point here is one whose coordinates are whole numbers of the program's unit, about 27 nanometers.
+It's usable if it's in one of the outline's polygons, and in no cloud or cloud margin. It's in a
+polygon if it's inside the first ring, and outside that polygon's holes.
+
+These are proved of `full_cells` and `partial_cells`, for every scene that gets a listing, whatever
+the options (`Listing.of` in src/listing.stet):
 
 - Each key names a cell of the grid, at a level no coarser than `--min-level` and no finer than
   `--max-level`.
 - Every usable point is in one of the scene's cells.
 - No point is in two of a scene's cells.
 - A scene has no more cells than its `cell_budget`, or `--budget` if it has none.
-- Every point in a full cell is usable, and no edge of the outline, a hole, a cloud or the margin
-  enters or touches that cell.
-- Any listed cell of which that's true is marked full.
-- A margin loses no point that's further than that from every cloud's edges, and no point in a full
-  cell is nearer. What happens at exactly that distance is only tested.
-- Every listed cell has a usable point, or else a hairline: two edges, not on one line, that pass
-  between two of its neighboring points. The proof doesn't say that a hairline is usable. Tests
-  check that the cells of generated scenes each have some usable area, and NOTES.md has the known
-  exception.
+- A listed cell is marked full if, and only if, all its points are usable and no edge of the outline,
+  a hole, a cloud or the margin enters or touches it.
+- The margin takes away no point that's further than `--cloud-margin` from the clouds' edges, and no
+  point in a full cell is nearer than that. What happens at exactly that distance is only tested.
+- Every listed cell has a usable point, or else a hairline, which is a gap between two edges that's
+  too thin to hold a point. That such a gap is usable ground is only tested.
 
-With `--min-level` above 0, those are proved of the scenes that get a listing. It's proved that with
-0, no scene is refused for its budget.
+It's also proved that with `--min-level 0`, any budget is enough to list a scene. Which scenes a run
+refuses is only tested.
 
-These are proved of targets. Working out an overstatement, and comparing it with a target, are only
-tested.
+These are proved of targets. Choosing the cells to meet a scene's target, working out its
+overstatement, and comparing that with the target are only tested.
 
 - A scene is judged by its own target, or else by the shared one or `--target`. The shared target is
   never below `--target`.
@@ -238,7 +238,7 @@ These are proved of the steps on the way:
 - Every ring is closed once it's laid flat, even across the date line or around a pole. So is the
   margin.
 - So subtracting the clouds from the outline never crashes.
-- Repeating all of a flattened ring's edges doesn't change which points are usable.
+- Once a ring is laid flat, tracing it a second time doesn't change which points are usable.
 - The formula for which side of an edge a point is on agrees with the edge's latitude there.
 
 The proofs take Stet's library on trust. The compiler also checks that the only way a file is changed
@@ -257,11 +257,12 @@ These are only tested:
   lists of keys and `meets_target` are given to the JSON writer.
 - The areas and the report. A script works them out separately for 5,000 scenes.
 - That the best splits are chosen, and the fewest for a target. Tests compare them with every other
-  choice, for budgets up to 12, or up to 4 more than the cells that a scene starts from.
+  choice, for budgets up to 12, or up to 4 more than the fewest cells that `--min-level` allows.
+  The choice can fall short at the limit on searching, or for a tiny scene near a pole (REVIEWS.md).
 - That `--min-level` refuses only the scenes that it has to, and that nothing is written then. Tests
   compare the cells that it calls for with those of that level that have some usable area.
 - That the shared target is the lowest that fits, in any order, and that every scene is written at
-  it. NOTES.md has an exception to the first, for ground within about 100 m of a pole.
+  it. With a tiny scene near a pole, a lower one might fit too (NOTES.md and REVIEWS.md).
 - That the rest of a run doesn't crash, and that a run ends, writes nothing after a mistake, and
   tells an archive from a file that it may replace. Overflows and indexes that aren't proved safe
   are checked at run time.
