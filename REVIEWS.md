@@ -74,3 +74,62 @@ README.md or NOTES.md names each of these, so they aren't counted as bugs.
   With one more corner, at (0, -90), it gets the 283 million km2 that it was drawn around.
 - **A fine `--min-level` is slow if much of the budget is left over.** A 1° box at level 18 takes 2 s
   with `--budget 540000`, and 33 s with `--budget 1000000`.
+
+## 2027-01-08, a second look, at 2cd3350
+One new bug. It loses usable ground and marks the wrong cells full with no warning, but only on rare
+input. This review looked where the one above didn't, and that one's bugs are still open.
+
+### What was tried
+- 3,000 random scenes around a pole or across the date line, at margins from 0 to 1, against a
+  separate model at 400 points each. Each was also reversed, started at another corner, traced twice,
+  mirrored, moved by half a turn and written from 0° to 360°. All agreed.
+- Total budgets over 200 catalogs of 256 to 600 scenes, which are large enough to be sampled, with
+  scenes' own budgets and targets, and shuffled. Also over 2,500 small catalogs of stripes, specks
+  and hairlines. Each catalog matched its `--target` run, and no lower target that was tried fit.
+- Shapes as wide as the world or half of it, pixel masks, mosaics of 10,000 tiles, 100,000 mistakes
+  in one collection, and a catalog of 1.1 GB as lines and as one document.
+- Odd ids, properties and options: huge numbers, deep nesting, repeated names and other encodings.
+- `--out` as a pipe, a device, a folder or a hard link; a write that fails partway; a lost report.
+
+### Bug
+**With ten or more decimal places, an edge that's exactly 180° wide can go the wrong way around.**
+This box is the western hemisphere, moved by half a pixel of a raster of one arcsecond:
+
+```json
+{"type":"Feature","id":"west","geometry":{"type":"Polygon","coordinates":[[[-180.0001388889,-60],[-0.0001388889,-60],[-0.0001388889,60],[-180.0001388889,60],[-180.0001388889,-60]]]}}
+```
+
+Its cells should cover the western hemisphere. NOTES.md says that "an edge of exactly half a turn
+goes east if its longitude rises by 180°". It also says that coordinates are rounded, but only by
+about 27 nanometers.
+
+With no options, the program lists the **eastern** hemisphere and exits with 0. Buenos Aires
+(-58.4, -34.6) is in no cell, and (77, 28), in India, is in the full cell `121`. That breaks rules 1
+and 2. With nine places, -180.000138889 and -0.000138889, the listing is right. The report is the
+same both ways, so it gives no hint.
+
+A band around the world fails too. Give it corners at -180.0001388889, -0.0001388889 and
+179.9998611111, along latitudes -60 and 60:
+
+| The band is | Right answer, as given with nine places | What the program did |
+|-|-|-|
+| The outline | 441,729,789 usable km2 | 0 usable km2, and 64 cells along the date line |
+| A cloud over the box from (10, 10) to (11, 11) | No cells | 13 full and 51 partial cells |
+
+Of 1,000 such bands at random offsets, none was lost with nine places, 81 were with ten, and 135 with
+twelve. It also happens within ±180°, as for the box from -163.4195470319 to 16.5804529681.
+
+### For the owner to decide
+README.md or NOTES.md names each of these, so they aren't counted as bugs.
+
+- **A box that's exactly 360° wide can be refused.** The one from -180.0001388889 to 179.9998611111
+  is told that it "must be within 360 degrees", which it is, as written. Adding a corner halfway
+  along each side, which is the obvious way out, leads to the bug above.
+- **A margin of 1 km on a pixel mask can take minutes for one scene.** A mask of 200 clouds and 83,000
+  corners took 0.6 s at `--cloud-margin 0.01`. Turned by about 1°, as it would be if it came from a
+  UTM image, it took 112 s.
+- **The margin doesn't remove slivers where a cloud is given as a hole in the outline.** An overcast
+  scene of that kind, with six decimal places, still gets 64 cells for 0.002 km2 at
+  `--cloud-margin 0.000002`. The same ring in `properties.clouds` leaves no cells.
+- **Seams can leave a clear mosaic with no full cells.** The box from (-59, -35) to (-58, -34) has 9
+  full cells of 64, but none if it's given as 20 by 20 tiles.
