@@ -664,3 +664,76 @@ test "a mistake in the catalog comes before a scene that's over its budget" with
     expect result.stderr.contains("earlier scene") and not result.stderr.contains("--min-level")
   })
 }
+
+const level_four = "--budget 128 --min-level 4 --max-level 4"
+
+// The ring goes through these longitudes along 60° south, and back along 60° north.
+fn belt(longitudes: [Str]) -> Text {
+  (south, north) = (longitudes.map(x => "[{x},-60]"), longitudes.map(x => "[{x},60]"))
+  (south + north.reversed() + [south[0]]).join(",")
+}
+
+const andes = "[-70,-40],[-50,-40],[-50,-20],[-70,-20],[-70,-40]"
+
+test "an edge of 180 degrees goes the way that it's written, with any number of places"
+    with scenarios {
+  scenes = [
+    feature("west", [belt(["-180.0001388889", "-0.0001388889"])], [andes]),
+    feature("within", [belt(["-163.4195470319", "16.5804529681"])], [andes]),
+    feature("long", [belt(["-180.0001388888889", "-0.0001388888888888889"])], [andes]),
+  ]
+  report = """
+        full  partial     usable km2      false km2  overstated  scene
+          24       30  216603473.616   48468571.306      22.38%  west
+          24       30  216603473.616   48468571.306      22.38%  within
+          24       30  216603473.616   48468571.306      22.38%  long
+          72       90  649810420.847  145405713.917      22.38%  total of 3 scenes
+
+    """
+  expect_report(level_four, scenes, report)
+}
+
+test "a band of such edges goes around the world, as an outline, a cloud or a hole" with scenarios {
+  band = belt(["-180.0001388889", "-0.0001388889", "179.9998611111"])
+  field = "[10,10],[11,10],[11,11],[10,11],[10,10]"
+  scenes = [
+    feature("band", [band], []),
+    feature("under", [field], [band]),
+    feature("holed", [field, band], []),
+  ]
+  report = """
+        full  partial     usable km2      false km2  overstated  scene
+          60       36  441729788.656   29509402.315       6.68%  band
+           0        0          0.000          0.000           -  under
+           0        0          0.000          0.000           -  holed
+          60       36  441729788.656   29509402.315       6.68%  total of 3 scenes
+
+    """
+  expect_report("{level_four} --cloud-margin 0.5", scenes, report)
+}
+
+test "a box of 360 degrees is as wide as the world, with any number of places" with scenarios {
+  scenes = [
+    feature("world", [belt(["-180.0001388889", "179.9998611111"])], []),
+    feature("over", [belt(["-180", "180.00000000000006"])], []),
+    feature("short", [belt(["-180", "179.99999999999997"])], []),
+  ]
+  report = """
+        full  partial     usable km2      false km2  overstated  scene
+          60       36  441729788.656   29509402.315       6.68%  world
+          56       40  441729788.656   29509402.315       6.68%  over
+          56       40  441729788.656   29509402.315       6.68%  short
+         172      116 1325189365.969   88528206.945       6.68%  total of 3 scenes
+
+    """
+  expect_report(level_four, scenes, report)
+}
+
+test "a box that's a billionth of a degree wider than the world is a mistake" with scenarios {
+  input = feature("too-wide", [belt(["-180.0001388889", "179.9998611121"])], [])
+  with_tool(() => {
+    result = run_command("- --out new", input: input)
+    expect result.exit_code == 1 and result.stdout == "" and result.stderr.contains("360")
+    expect read_file("new") is none
+  })
+}
