@@ -18,6 +18,7 @@
 12. A scene is said to meet its target just if its listing does, and it misses only if its listing with no target would miss too.
 13. A catalog written with `--min-level` has no cell coarser than that, full or partial.
 14. Without `--min-level`, or with 0, no scene is refused for its budget, and the option costs no time or memory.
+15. Rounding never decides which way an edge of 180° or 360° goes, or whether it's refused.
 
 ## Other rules
 - The grid is of longitude and latitude, with GeoJSON in and JSON Lines out.
@@ -35,7 +36,7 @@
 - One JSON document has to be under 1 GiB, which is the parser's limit. A file of lines has none.
 - A ring needs at least four positions, and has to end where it starts. It may wind either way.
 - Longitudes may run from -360 to 360. Coordinates with up to nine decimal places are exact, and others are rounded to about 27 nanometers.
-- Whether an edge's longitudes are more than 360° apart is judged after that rounding, so one from -180 to 180.00000000000006 is accepted.
+- An edge counts as exactly 180° or 360° wide if it's at most 27 nanometers off after that rounding. Its ends are then moved to make it so, with every other corner of the scene on those meridians. A longitude with up to nine decimal places stays where it is.
 - An edge from 180° to -180° has no width, unless the edges before and after it both run along the date line, one north and one south, as in a box as wide as the world. Even then it has none if another edge of the ring crosses the date line, other than along a pole. The same goes for any two longitudes that are 360° apart, such as 0° and 360°.
 - An edge of exactly half a turn goes east if its longitude rises by 180°, and otherwise west.
 - The pole that's nearer to a ring is the one on the side of its mean latitude, with each edge weighted by its width. If that's 0, it's the south pole.

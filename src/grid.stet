@@ -5,7 +5,8 @@
 part proofs/grid
 
 // This makes a whole number of every cell's corner, and of any degrees with nine decimal places.
-pub const degree = 4096 * 1_000_000_000
+pub const nanodegree = 4096
+pub const degree = 1_000_000_000 * nanodegree
 pub const quarter_turn = 90 * degree
 pub const half_turn = 180 * degree
 pub const full_turn = 360 * degree

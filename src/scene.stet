@@ -2,6 +2,7 @@
 import json
 import ./footprint { Polygon }
 import ./grid { Coordinate, Point }
+import ./long_edges
 import ./plan { Budget }
 import ./target { Hundredths, Target, loosest }
 
@@ -19,7 +20,7 @@ pub fn Scene.read(feature: json.Node) -> Scene {
 
   properties = feature.at("properties")
   clouds = properties.at("clouds")
-  Scene {
+  var scene = Scene {
     id: read_id(feature.at("id")),
     outline: read_geometry(feature.at("geometry")),
     clouds: if clouds.has_value() { read_geometry(clouds) } else { [] },
@@ -27,6 +28,9 @@ pub fn Scene.read(feature: json.Node) -> Scene {
     target: read_target(properties.at("target_percent")),
     other_properties: read_others(properties),
   }
+
+  long_edges.make_exact(edit scene.outline, edit scene.clouds)
+  scene
 }
 
 fn read_id(id: json.Node) -> Text {
@@ -72,7 +76,7 @@ fn read_ring(ring: json.Node) -> List<Point> {
 
   // Taken the short way, such an edge would turn a world-wide shape into a sliver.
   for at in 1..corners.size {
-    if (corners[at].x - corners[at - 1].x).abs() > grid.full_turn {
+    if (corners[at].x - corners[at - 1].x).abs() > grid.full_turn + long_edges.slack {
       fail ring.item(at).item(0).error("must be within 360 degrees of the longitude before it")
     }
   }

@@ -153,7 +153,12 @@ test "a ring of long edges holds the same ground with any number of places, or 1
 
     ground = ground_of(written) else panic("no edge is over 360 degrees")
     exact = ground_of(nine_places) else panic("no edge is over 360 degrees")
-    expect survey(ground) == survey(exact) and ground.is_empty() == exact.is_empty()
+    expect survey(ground) == survey(exact)
+
+    // With no long edge, a ring that's 1e-13 wide is a hairline, which may be kept or not.
+    if corners.any(corner => corner.half_turns != corners[0].half_turns) {
+      expect ground.is_empty() == exact.is_empty()
+    }
   }
 }
 
@@ -185,4 +190,14 @@ test "clouds that go around the world leave no sliver where they meet" (seed: u6
   clouds: List<List<(Int, Int)>> =
     each([belt(west, east)], [belt(west, middle), belt(middle, east)])
   expect ground_of(belt(0, 360 * written_degree), clouds)?.is_empty() == true
+}
+
+test "the end of a long edge that has nine places stays where it's written" (west: West) {
+  (width, off) = (each(180, 360), each(-tolerance, tolerance))
+  east = west * nanodegree + width * written_degree + off
+  if east > 360 * written_degree { return }
+
+  text = `{"type":"Feature","id":1,"geometry":` + geometry([belt(east, west * nanodegree)]) + "}"
+  expect parsed(text).outline[0].rings[0].map(corner => corner.x - west * grid.nanodegree)
+    == [width, 0, 0, width, width].map(degrees => degrees * grid.degree)
 }
