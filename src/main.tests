@@ -737,3 +737,41 @@ test "a box that's a billionth of a degree wider than the world is a mistake" wi
     expect read_file("new") is none
   })
 }
+
+test "a ring that's drawn along one pole encloses that pole" with scenarios {
+  south = "[-170,10],[0,10],[170,10],[170,-90],[-170,-90],[-170,10]"
+  scenes = [
+    feature("south", [south], []),
+    feature("reversed", ["[-170,10],[-170,-90],[170,-90],[170,10],[0,10],[-170,10]"], []),
+    feature("north", ["[-170,-10],[0,-10],[170,-10],[170,90],[-170,90],[-170,-10]"], []),
+    feature("under", [pampas], [south]),
+    feature("clear", ["[77,28],[78,28],[78,29],[77,29],[77,28]"], [south]),
+  ]
+  report = """
+        full  partial     usable km2      false km2  overstated  scene
+          42       38  282689973.534   69939670.867      24.74%  south
+          42       38  282689973.534   69939670.867      24.74%  reversed
+          42       38  282689973.534   69939670.867      24.74%  north
+           0        0          0.000          0.000           -  under
+           0        1      10865.855    5160296.586   47490.94%  clear
+         126      115  848080786.457  214979309.186      25.35%  total of 5 scenes
+
+    """
+  expect_report(level_four, scenes, report)
+}
+
+test "an edge just over 180 degrees goes the short way, and one corner doesn't choose a pole"
+    with scenarios {
+  scenes = [
+    feature("east", [belt(["-180.0001388889", "-0.0001388879"])], [andes]),
+    feature("cap", ["[-170,10],[0,10],[170,10],[175,-90],[-170,10]"], []),
+  ]
+  report = """
+        full  partial     usable km2      false km2  overstated  scene
+          28       26  220864894.327   44207150.594      20.02%  east
+          32       39  221201778.368   64496809.514      29.16%  cap
+          60       65  442066672.695  108703960.109      24.59%  total of 2 scenes
+
+    """
+  expect_report(level_four, scenes, report)
+}
