@@ -108,7 +108,7 @@ fn Corner.degrees(self) -> (Int, Int) {
 }
 
 // An edge on the globe, which goes `step` degrees east from the longitude x.
-data Arc { x: Int, step: Int, from_y: Int, to_y: Int }
+data Arc { x: Int, step: Int, from_y: Int, to_y: Int, changes_longitude: Bool }
 
 fn arcs_of(ring: [(Int, Int)]) -> List<Arc> {
   moves = List
@@ -133,7 +133,7 @@ fn arcs_of(ring: [(Int, Int)]) -> List<Arc> {
       while step.abs() > 180 { step -= 360 * step.sign() }
     }
 
-    Arc { x: from.0, step, from_y: from.1, to_y: to.1 }
+    Arc { x: from.0, step, from_y: from.1, to_y: to.1, changes_longitude: from.0 != to.0 }
   })
 }
 
@@ -145,7 +145,12 @@ fn Arc.is_north_of(self, x: F64, y: F64) -> Bool {
 
 // This model never cuts the globe. It walks south from the north pole, and counts what it crosses.
 fn encloses(arcs: [Arc], x: F64, y: F64) -> Bool {
-  is_northern = arcs.sum(arc => arc.step.abs() * (arc.from_y + arc.to_y)) > 0
+  followed = [-90, 90].filter(pole => {
+    arcs.any(arc => arc.changes_longitude and arc.from_y == pole and arc.to_y == pole)
+  })
+
+  latitude_sum = arcs.sum(arc => arc.step.abs() * (arc.from_y + arc.to_y))
+  is_northern = if followed is [pole] { pole > 0 } else { latitude_sum > 0 }
   turns_at_pole = if is_northern { arcs.sum(arc => arc.step) / 360 } else { 0 }
   turns_at_pole != arcs.filter(arc => arc.is_north_of(x, y)).sum(arc => arc.step.sign())
 }
@@ -225,4 +230,41 @@ test "a shape as wide as the world holds what's between its base and its skyline
     share = (x + 180) / 72 - F64(at)
     F64(base) < y * F64(up) < 30 * (F64(heights[at]) * (1 - share) + F64(heights[at + 1]) * share)
   })
+}
+
+type Stride = Int where 1 <= it <= 72
+type West = Int where -360 <= it <= 0
+
+// The right answer is the shape as it looks on paper, so it takes no rule about poles.
+test "a shape of any width that stands on a pole holds what's between the pole and its skyline" (
+  heights: [Height; 6],
+  west: West,
+  stride: Stride,
+  start: Start,
+  is_reversed: Bool,
+) {
+  up = each(1, -1)
+  var ring = List.filled_by(6, at => (west + stride * at, 29 * heights[at] * up))
+  ring.extend([(west + 5 * stride, -90 * up), (west, -90 * up)])
+  if is_reversed { ring.reverse() }
+
+  expect_ground(ring[start..] + ring[..start + 1], (x, y) => {
+    turns = (x - F64(west)) / 360
+    strides = 360 * (turns - turns.floor()) / F64(stride)
+    at = strides.floor().to_int(0, 4) else return false
+    share = strides - F64(at)
+    y * F64(up) < 29 * (F64(heights[at]) * (1 - share) + F64(heights[at + 1]) * share)
+  })
+}
+
+test "only corners at a pole whose written longitudes differ make an edge along it" {
+  other = each(180, -180)
+  ring = [(-60, 10), (60, 10), (180, 10), (180, -90), (other, -90), (-179, 10)]
+  expect flattened(ring).has((-180, -90, 180, -90)) == (other != 180)
+}
+
+test "a ring with an edge along each pole encloses the nearer one" {
+  up = each(1, -1)
+  ring = [(-120, 10 * up), (0, 90), (10, 90), (10, -90), (20, -90), (140, 10 * up)]
+  expect flattened(ring).has((-180, 90 * up, 180, 90 * up))
 }
