@@ -39,6 +39,7 @@
 - An edge counts as exactly 180° or 360° wide if it's at most 27 nanometers off after that rounding. Its ends are then moved to make it so, with every other corner of the scene on those meridians. A longitude with up to nine decimal places stays where it is.
 - An edge from 180° to -180° has no width, unless the edges before and after it both run along the date line, one north and one south, as in a box as wide as the world. Even then it has none if another edge of the ring crosses the date line, other than along a pole. The same goes for any two longitudes that are 360° apart, such as 0° and 360°.
 - An edge of exactly half a turn goes east if its longitude rises by 180°, and otherwise west.
+- Whether an edge is along a pole is judged after rounding, so corners whose longitudes differ by less than 1e-12° may not make one. Corners at 180° and -180° do.
 - The pole that's nearer to a ring is the one on the side of its mean latitude, with each edge weighted by its width. If that's 0, it's the south pole.
 - Every edge in the input keeps the cells that it touches from being full, even a seam between two polygons of one outline. So does a pole that a ring encloses.
 - A scene with no usable ground stays in the catalog, with no cells and a null overstatement.

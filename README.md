@@ -55,7 +55,9 @@ those that are off by 1e-9° or more don't. An edge of exactly 180° goes the wa
 
 Ground is inside a ring if the ring winds around it a net number of times other than zero. So a ring
 may be traced twice, but opposite windings cancel. A ring that goes around the globe any net number
-of times other than zero encloses the nearer pole.
+of times other than zero encloses a pole. If it has an edge along just one of the poles, which is an
+edge between two corners there whose written longitudes differ, it encloses that one. Other rings
+enclose the nearer pole. This goes for outlines, holes and clouds.
 
 ## Cloud margin
 A cloud that was clipped to the outline leaves slivers of ground where its corners were rounded, and

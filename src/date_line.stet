@@ -36,8 +36,8 @@ pub fn flatten(ring: [Point]) -> List<Segment> {
 
   course = Course.of(ring)
 
-  // A ring that goes around the globe encloses the nearer pole, which is a line on the map. It goes
-  // back along that once for each turn.
+  // A ring that goes around the globe encloses a pole, which is a line on the map. It goes back
+  // along that once for each turn.
   y = if course.is_northern { quarter_turn } else { -quarter_turn }
   x = if course.turns > 0 { half_turn } else { -half_turn }
   pole = Segment.between(Point { x, y }, Point { x: -x, y })
@@ -78,7 +78,22 @@ pub fn Course.of(ring: [Point]) -> Course {
   }
 
   proof round_trip(segments, first, travel)
-  Course { edges: segments, turns: Int(travel / full_turn), is_northern: latitude_sum > 0 }
+  turns = Int(travel / full_turn)
+  Course { edges: segments, turns, is_northern: takes_north_pole(corners, latitude_sum) }
+}
+
+// A ring around the globe that runs along just one pole encloses it. Any other takes the nearer.
+fn takes_north_pole(corners: [Point], latitude_sum: i128) -> Bool {
+  (north, south) = (runs_along(corners, quarter_turn), runs_along(corners, -quarter_turn))
+  if north != south { north } else { latitude_sum > 0 }
+}
+
+// An edge from 180° to -180° counts, even where it has no width.
+fn runs_along(corners: [Point], pole: Coordinate) -> Bool {
+  any at, from in corners {
+    to = corners[(at + 1) % corners.size]
+    from.y == pole and to.y == pole and from.x != to.x
+  }
 }
 
 // Returns the step east, of at most half a turn either way, that ends at the same longitude.
