@@ -775,3 +775,20 @@ test "an edge just over 180 degrees goes the short way, and one corner doesn't c
     """
   expect_report(level_four, scenes, report)
 }
+
+test "a finely striped scene shares a small total, however generous its budget" with scenarios {
+  gaps = List.filled_by(199, at => {
+    (south, north) = ("{50 * at - 349_950}e-4", "{50 * at - 349_945}e-4")
+    "[-59,{south}],[-58,{south}],[-58,{north}],[-59,{north}],[-59,{south}]"
+  })
+
+  report = """
+        full  partial     usable km2      false km2  overstated  scene
+           0      299       9175.774       1285.893      14.01%  striped
+           0      299       9175.774       1285.893      14.01%  total of 1 scene
+    shared target: 14.01%
+    targets met: 1 of 1
+
+    """
+  expect_report("--total-budget 300 --budget 1000000", [feature("striped", [pampas], gaps)], report)
+}
