@@ -6,8 +6,11 @@ Limits are on processor time, so that a busy machine doesn't matter.
 import json
 import math
 import os
+import random
 import resource
 import subprocess
+
+random.seed(1)
 
 
 def box(west, south, east, north):
@@ -53,3 +56,45 @@ for budget in 10**4, 10**5, 10**6:
     for option, cells in ("--total-budget 300", 299), ("--target 11.5", 1891):
         listings, _ = run(striped, f"{option} --budget {budget}")
         assert listings[0]["meets_target"] and cell_count(listings) == cells
+
+
+def turned(rings, degrees):
+    """Turns a scene about its middle and rounds it, as reprojecting an image would."""
+    cos, sin = math.cos(math.radians(degrees)), math.sin(math.radians(degrees))
+
+    def moved(x, y):
+        return round(x * cos - y * sin - 58.5, 6), round(x * sin + y * cos - 34.5, 6)
+
+    return [[moved(x + 58.5, y + 34.5) for x, y in ring] for ring in rings]
+
+
+def specks(count, size):
+    corners = [(random.uniform(-59, -58), random.uniform(-35, -34)) for _ in range(count)]
+    return [box(x, y, x + size, y + size) for x, y in corners]
+
+
+def fine_stripes():
+    return stripes(random.randint(50, 500), random.uniform(0.02, 0.6))
+
+
+def mesh():
+    return stripes(40, 0.02) + turned(stripes(40, random.uniform(0.01, 0.1)), 90)
+
+
+# Whatever a budget reaches, a target or a total reaches with no more cells, and in a time that goes
+# by those cells, however much more budget there is.
+for clouds in [fine_stripes, fine_stripes, mesh, lambda: specks(2000, 0.002)] * 3:
+    outline = box(-59, -35, random.uniform(-58.2, -58), random.uniform(-34.2, -34))
+    outline, *rings = turned([outline] + clouds(), random.choice([0, 90, random.uniform(0, 90)]))
+    scene, twin = feature(outline, rings), feature(outline, rings, "twin")
+    budget = random.randint(200, 2000)
+    [plain], spent = run(scene, f"--budget {budget}")
+    target = plain["overstatement_percent"] + 0.01
+    for catalog, option in (
+        (scene, f"--target {target:.2f}"),
+        (scene + twin, f"--total-budget {2 * budget}"),
+    ):
+        listings, _ = run(catalog, f"{option} --budget {10**12}", seconds=3 + 50 * spent)
+        assert all(listing["meets_target"] for listing in listings)
+        assert cell_count(listings) <= budget * len(listings)
+        assert listings[0]["overstatement_percent"] <= target + 1e-9
