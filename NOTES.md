@@ -19,6 +19,7 @@
 13. A catalog written with `--min-level` has no cell coarser than that, full or partial.
 14. Without `--min-level`, or with 0, no scene is refused for its budget, and the option costs no time or memory.
 15. Rounding never decides which way an edge of 180° or 360° goes, or whether it's refused.
+16. Where targets are met, shared or not, the time follows the cells used, however generous the budget. README.md gives the limits that remain.
 
 ## Other rules
 - The grid is of longitude and latitude, with GeoJSON in and JSON Lines out.

@@ -3,7 +3,7 @@ import ./area
 import ./footprint { Edge, are_closed, has_ground, is_clear, is_usable }
 import ./grid { Cell, Levels, Point }
 import ./patch { Patch, any_covers, are_apart }
-import ./plan { Budget }
+import ./plan { Budget, Unfinished }
 import ./roots { count_roots, roots_of }
 import ./target { Target, area_ratio, is_met, rounding }
 
@@ -79,12 +79,15 @@ pub fn Cover.of(edges: [Edge], budget: Budget, levels: Levels, target: Target? =
   roots = roots_of(whole, levels)
   if roots.size > budget { fail OverBudget { budget } }  // So the count needn't be trusted.
 
-  if target is some(goal)
-      and Cover.meeting(goal, roots, usable_km2, budget, levels) is some(cover) {
-    return cover
+  if target is some(goal) {
+    met = Cover.meeting(goal, roots, usable_km2, budget, levels, room: budget) catch Unfinished(_) {
+      none
+    }
+
+    if met is some(cover) { return cover }
   }
 
-  Cover.after(plan.cells_to_split(roots, budget, levels.max), roots, usable_km2, budget, levels)
+  Cover.best(roots, usable_km2, budget, levels)
 }
 
 pub data Outcome { cell_count: Int = 0, areas: Areas = Areas {} }
@@ -102,6 +105,22 @@ pub fn coarsest(edges: [Edge], budget: Budget, levels: Levels) -> Outcome {
   }
 }
 
+// Measures the cover that `Cover.of` would give, unless the search for it goes far past `room`
+// cells.
+pub fn outcome(edges: [Edge], budget: Budget, levels: Levels, goal: Target, room: Int) -> Outcome {
+  proved require are_closed(edges)
+
+  whole = Patch.whole(edges).tightened(levels.max) else return Outcome {}
+  (usable_km2, roots) = (whole.usable_km2(), roots_of(whole, levels))
+  if roots.size > budget { fail OverBudget { budget } }
+
+  cover = Cover.meeting(goal, roots, usable_km2, budget, levels, room)
+    else Cover.best(roots, usable_km2, budget, levels)
+  cover.outcome()
+}
+
+pub fn Cover.outcome(self) -> Outcome { Outcome { cell_count: @cells.size, areas: @areas() } }
+
 // A scene that misses its target has the cells that it would have with no target, which miss too.
 pub proof fn a_miss_is_listed_plainly(edges: [Edge], budget: Budget, levels: Levels, goal: Target) {
   require are_closed(edges)
@@ -118,6 +137,7 @@ fn Cover.meeting(
   usable_km2: F64,
   budget: Budget,
   levels: Levels,
+  room: Int,
 ) -> Cover? {
   proved require are_fit(roots, budget, levels)
 
@@ -127,12 +147,19 @@ fn Cover.meeting(
   // An overstatement such as 40.625% may be written either way, so only the cover itself can tell.
   for leeway in [1 + rounding, 1 - rounding] {
     splits =
-      try plan.fewest_splits(roots, budget, levels.max, usable_km2, area_ratio(goal) * leeway)
+      try plan.fewest_splits(roots, budget, levels.max, usable_km2, area_ratio(goal) * leeway, room)
     cover = Cover.after(splits, roots, usable_km2, budget, levels)
     if cover.areas().meets(goal) { return cover }
   }
 
   none
+}
+
+// Returns the cells with the least area that the budget allows.
+fn Cover.best(take roots: List<Patch>, usable_km2: F64, budget: Budget, levels: Levels) -> Cover {
+  proved require are_fit(roots, budget, levels)
+
+  Cover.after(plan.cells_to_split(roots, budget, levels.max), roots, usable_km2, budget, levels)
 }
 
 fn Cover.after(

@@ -204,3 +204,18 @@ test "a scene of hairlines is refused by the check just if it can't be listed" (
   expect (coarsest(edges, budget, levels) succeeds)
     == (Cover.of(edges, budget, levels, each(none, 50)) succeeds)
 }
+
+test "a cover that's only measured is the one that's made, or takes as many cells as it was said to" (
+  sketch: Sketch,
+  hundredths: u8,
+) {
+  (edges, goal) = (sketch.edges(), Hundredths.units(Int(hundredths)))
+  levels = Levels { max: sketch.board_level() + 10 }
+  made = Cover.of(edges, 2500, levels, goal).outcome()
+  measured = outcome(edges, 2500, levels, goal, room: 1) catch Unfinished(e) {
+    expect e.at_least <= made.cell_count
+    return
+  }
+
+  expect measured == made
+}

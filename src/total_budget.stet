@@ -7,7 +7,7 @@ import ./cover { Areas, Cover, Outcome }
 import ./footprint
 import ./grid { Levels }
 import ./margin { Margin }
-import ./plan { Budget }
+import ./plan { Budget, Unfinished }
 import ./scene { Scene }
 import ./target { Hundredths, Target, loosest, rounding }
 
@@ -19,7 +19,7 @@ pub data TooSmall { needed: Int }
 pub fn Archive.shared_target(self, total: Budget, lowest: Target) -> Target {
   claim if succeeds { result >= lowest }
 
-  var fitting = @tally(loosest, none)
+  var fitting = @loosest_tally()
   if fitting.cell_count() > total { fail TooSmall { needed: fitting.cell_count() } }
 
   hint = @sampled_target(total, lowest) else lowest
@@ -31,9 +31,14 @@ pub fn Archive.shared_target(self, total: Budget, lowest: Target) -> Target {
 
     guess = if previous is some(earlier) { estimate(earlier, latest, total) } else { 0 }
     floor = if hint < fitting.target { hint } else { lowest }
-    tally = @tally(next_target(max(guess, F64(floor.units)), low, fitting.target), fitting)
+    target = next_target(max(guess, F64(floor.units)), low, fitting.target)
+    tally = @tally(target, fitting, total) else {
+      low = target + 0.01
+      continue
+    }
+
     previous = replace(edit latest, tally.trial())
-    if latest.cell_count <= total { fitting = tally } else { low = tally.target + 0.01 }
+    if latest.cell_count <= total { fitting = tally } else { low = target + 0.01 }
   }
 
   fitting.target
@@ -60,32 +65,58 @@ data Trial { target: Target, cell_count: Int }
 fn Tally.cell_count(self) -> Int { @outcomes.sum(outcome => outcome.cell_count) }
 fn Tally.trial(self) -> Trial { Trial { target: @target, cell_count: @cell_count() } }
 
-// Covers only the scenes that may have changed since a tally at a looser target.
-fn Archive.tally(self, target: Target, looser: read Tally?) -> Tally {
-  claim if succeeds { result.target == target }
-
-  outcomes = List.filled_by(@scenes.size, at => {
-    scene = @scenes[at]
-    if looser is some(known) {
-      outcome = known.outcomes[at]
-      if scene.target is not none or lasts(outcome, from: known.target, down_to: target) {
-        return outcome
-      }
-    }
-
+fn Archive.loosest_tally(self) -> Tally {
+  outcomes = @scenes.map(scene => {
     edges = footprint.edges_of(scene.outline, scene.clouds, @margin)
-    (budget, goal) = (scene.budget else @budget, scene.target else target)
+    (budget, goal) = (scene.budget else @budget, scene.target else loosest)
 
     // Until the catalog is known to fit, a coarsest level may call for more cells than memory
     // holds.
-    if looser is none and @levels.min > 0 {
+    if @levels.min > 0 {
       fewest = cover.coarsest(edges, budget, @levels)
       if surely_meets(fewest.areas, goal) { return fewest }
     }
 
-    cover = Cover.of(edges, budget, @levels, goal)
-    Outcome { cell_count: cover.cells.size, areas: cover.areas() }
+    Cover.of(edges, budget, @levels, goal).outcome()
   })
+
+  Tally { target: loosest, outcomes }
+}
+
+// Covers only the scenes that may have changed since a tally at a looser target. It's none if the
+// total is passed before every scene's search has finished.
+fn Archive.tally(self, target: Target, looser: Tally, total: Budget) -> Tally? {
+  claim if succeeds and result is some(tally) { tally.target == target }
+
+  var outcomes = looser.outcomes, pending = List<Size>(), room: Int = total
+  for at, known in looser.outcomes {
+    if @scenes[at].target is not none or lasts(known, from: looser.target, down_to: target) {
+      room -= known.cell_count
+    } else {
+      pending.push(at)
+    }
+  }
+
+  // A scene that needs far more than its share waits, since the trial may be lost without it.
+  var share = 0
+  while not pending.is_empty() {
+    share = max(4 * share + 1, room / pending.size)
+    var still_needed = 0
+    for at in replace(edit pending, []) {
+      scene = @scenes[at]
+      edges = footprint.edges_of(scene.outline, scene.clouds, @margin)
+      budget = scene.budget else @budget
+      outcomes[at] = cover.outcome(edges, budget, @levels, target, share) catch Unfinished(e) {
+        pending.push(at)
+        still_needed += e.at_least
+        continue
+      }
+
+      room -= outcomes[at].cell_count
+    }
+
+    if not pending.is_empty() and still_needed > room { return none }
+  }
 
   Tally { target, outcomes }
 }

@@ -121,3 +121,16 @@ test "the least total counts the cells that a scene's own target adds to its roo
   archive = Archive { scenes, budget: 500, levels: Levels { min: 9 }, margin: 0 }
   expect_lowest(archive, each(1, 9, 500), 0)
 }
+
+fn striped(outline: footprint.Polygon) -> Scene {
+  clouds = List.filled_by(20, at => box(0, 2.2 * F64(at) + 1, 45, 2.2 * F64(at) + 1.1))
+  Scene { ..scene_of([outline]), clouds }
+}
+
+// No cell fits in a stripe, so the scene that's one cell misses every low target with that one.
+test "a scene whose search is put off is still counted as it's listed, even if it misses" {
+  outline = each(box(0, 0, 45, 45), box(0.3, 0.3, 44.1, 44.4))
+  scenes = [striped(outline), scene_of([box(1, 1, 3.1, 3.3)])]
+  archive = Archive { scenes, budget: Int.max_value(), levels: Levels { max: 10 }, margin: 0 }
+  expect_lowest(archive, each(12, 40), 0)
+}

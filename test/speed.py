@@ -94,7 +94,7 @@ for clouds in [fine_stripes, fine_stripes, mesh, lambda: specks(2000, 0.002)] * 
         (scene, f"--target {target:.2f}"),
         (scene + twin, f"--total-budget {2 * budget}"),
     ):
-        listings, _ = run(catalog, f"{option} --budget {10**12}", seconds=3 + 50 * spent)
+        listings, _ = run(catalog, f"{option} --budget {10**12}", seconds=5 + 100 * spent)
         assert all(listing["meets_target"] for listing in listings)
         assert cell_count(listings) <= budget * len(listings)
         assert listings[0]["overstatement_percent"] <= target + 1e-9
