@@ -792,3 +792,23 @@ test "a finely striped scene shares a small total, however generous its budget" 
     """
   expect_report("--total-budget 300 --budget 1000000", [feature("striped", [pampas], gaps)], report)
 }
+
+test "a turned pixel mask gets its margin" with scenarios {
+  outline = "[-58.529472,-34.530519],[-58.469481,-34.529472],[-58.470528,-34.469481],"
+    + "[-58.530519,-34.470528],[-58.529472,-34.530519]"
+  cloud = "[-58.496983,-34.500947],[-58.497018,-34.498948],[-58.498018,-34.498965],"
+    + "[-58.498035,-34.497965],[-58.499035,-34.497983],[-58.499053,-34.496983],"
+    + "[-58.501052,-34.497018],[-58.501035,-34.498018],[-58.502035,-34.498035],"
+    + "[-58.502017,-34.499035],[-58.503017,-34.499053],[-58.502982,-34.501052],"
+    + "[-58.501982,-34.501035],[-58.501965,-34.502035],[-58.500965,-34.502017],"
+    + "[-58.500947,-34.503017],[-58.498948,-34.502982],[-58.498965,-34.501982],"
+    + "[-58.497965,-34.501965],[-58.497983,-34.500965],[-58.496983,-34.500947]"
+  report = """
+        full  partial     usable km2      false km2  overstated  scene
+           9       30         29.903         18.063      60.41%  mask
+           9       30         29.903         18.063      60.41%  total of 1 scene
+
+    """
+  options = "--budget 128 --min-level 15 --max-level 15 --cloud-margin 0.01"
+  expect_report(options, [feature("mask", [outline], [cloud])], report)
+}

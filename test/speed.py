@@ -98,3 +98,25 @@ for clouds in [fine_stripes, fine_stripes, mesh, lambda: specks(2000, 0.002)] * 
         assert all(listing["meets_target"] for listing in listings)
         assert cell_count(listings) <= budget * len(listings)
         assert listings[0]["overstatement_percent"] <= target + 1e-9
+
+
+def pixel_cloud(radius, has_every_pixel=False):
+    """Traces a round cloud along pixels of 0.0001 degrees."""
+    quarter, x, y = [], radius, 0
+    while (x, y) != (0, radius):
+        quarter.append((x, y))
+        x, y = (x, y + 1) if math.hypot(x - 0.5, y + 0.5) < radius else (x - 1, y)
+
+    ring = [complex(x, y) * turn for turn in (1, 1j, -1, -1j) for x, y in quarter]
+    if not has_every_pixel:
+        ring = [b for a, b, c in zip(ring[-1:] + ring, ring, ring[1:] + ring) if b - a != c - b]
+    x, y = random.randint(-590_000, -580_000), random.randint(-350_000, -340_000)
+    return [((x + at.real) / 10_000, (y + at.imag) / 10_000) for at in ring + ring[:1]]
+
+
+random.seed(2)
+outline, *rings = turned([PAMPAS] + [pixel_cloud(random.randint(40, 140)) for _ in range(200)], 1)
+mask = feature(outline, rings)
+for margin, usable_km2 in (0.01, 7719.705812), (0.001, 9483.141481):
+    [listing], _ = run(mask, f"--cloud-margin {margin}", seconds=20)
+    assert abs(listing["usable_km2"] - usable_km2) < 1e-5, listing["usable_km2"]
