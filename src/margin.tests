@@ -43,3 +43,25 @@ test "a staircase takes about two segments for each edge, whichever way it goes"
   edges = List.filled_by(100, at => Segment.between(corners[at], corners[at + 1]))
   expect around(edges, degree).size <= 208
 }
+
+type Pixels = Int where 1 <= it <= 8
+type Tilt = Int where -100 <= it <= 100
+
+// The sweep's work goes by how far the segments run east or west, all told.
+test "a turned staircase's margin spans the brush only a few times, however many steps it has" (
+  steps: [(Pixels, Pixels); 30],
+  tilt: Tilt,
+) {
+  (east, north) = (each(1, -1), each(1, -1))
+  var corners: List<Point> = [Point { x: 0, y: 0 }]
+  for (across, up) in steps {
+    for (x, y) in List.filled(across, (east, 0)) + List.filled(up, (0, north)) {
+      last = corners[corners.size - 1]
+      corners.push(Point { x: last.x + 1000 * x - tilt * y, y: last.y + tilt * x + 1000 * y })
+    }
+  }
+
+  edges = List.filled_by(corners.size - 1, at => Segment.between(corners[at], corners[at + 1]))
+  brush_width = 2 * degree
+  expect around(edges, degree).sum(segment => segment.run()) < 7 * brush_width
+}

@@ -120,3 +120,11 @@ mask = feature(outline, rings)
 for margin, usable_km2 in (0.01, 7719.705812), (0.001, 9483.141481):
     [listing], _ = run(mask, f"--cloud-margin {margin}", seconds=20)
     assert abs(listing["usable_km2"] - usable_km2) < 1e-5, listing["usable_km2"]
+
+# However a mask is turned or traced, and however wide its margin is, the time goes by its corners.
+for degrees in 0, 0.1, -0.5, 2, -5, 91, 178:
+    rings = [pixel_cloud(random.randint(40, 140), random.random() < 0.5) for _ in range(60)]
+    outline, *rings = turned([PAMPAS] + [ring[:: random.choice([1, -1])] for ring in rings], degrees)
+    _, spent = run(feature(outline, rings), "")
+    margin = random.uniform(0.005, 0.05)
+    run(feature(outline, rings), f"--cloud-margin {margin}", seconds=2 + 20 * spent)
