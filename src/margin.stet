@@ -4,6 +4,11 @@
 // The margin is what a square brush paints as it's dragged along the edges. While it keeps heading
 // for the same corner, the border is drawn by the corners on its left and right. So a smooth cloud
 // takes two segments for each edge, and they don't cross, however wide the margin is.
+//
+// A turn adds two segments as long as the brush is wide. Level ones are costly, since the sweep
+// climbs over them in every strip that they span, and a slightly turned pixel mask turns at every
+// corner. So where the brush goes back over its own paint, one coat is taken off, and the level
+// segments that then run against each other cancel.
 import ./date_line { crossings, ends_under, is_closed, winding_of }
 import ./grid { Coordinate, Point, degree, full_turn, half_turn }
 import ./segment { Fraction, Segment }
@@ -64,7 +69,7 @@ pub fn around(edges: [Segment], margin: Margin) -> List<Segment> {
     }
   }
 
-  painted(copies_in_reach(edges, margin), margin)
+  shortened(painted(copies_in_reach(edges, margin), margin))
 }
 
 // An edge near the date line has a margin at both ends of the map.
@@ -110,22 +115,123 @@ fn painted(edges: [Segment], margin: Margin) -> List<Segment> {
   first = edges.first() else return []
   var brush = Brush { center: first.start(), margin }.ready_for(first)
   var border = brush.back()
+
+  // A stroke goes from one turn to the next. This one began at `turn`, and the last at `earlier`.
+  var turn = brush, earlier = brush
   proof outline_holds(brush)
   for at, edge in edges {
     invariant brush.margin == margin and (at > 0 or brush.center == first.start())
     invariant leads(border, brush.left(), brush.right())
     invariant is_painted(border, brush, edges[..at])
+    invariant has_coats(border, earlier, turn, brush)
 
     start = brush.ready_for(edge)
     end = Brush { ..start, center: edge.finish() }
     proof outline_holds(start)
     proof stroke_holds(start, end, edge)
-    if start != brush { border.append(brush.front() + start.back()) }
+    if brush.is_quarter_turn_from(start) {
+      coat = second_coat(earlier, turn, brush)
+      proof loop_joins(border, coat, brush)
+      border.append(coat)
+      proof sides_join(border, brush, start)
+      border.append(brush.turn_to(start))
+      earlier = turn
+      turn = start
+    } else if start != brush {
+      border.append(brush.front() + start.back())
+      earlier = start
+      turn = start
+    }
+
+    prove is_painted(border, start, edges[..at]) or start.center != brush.center
+    prove has_coats(border, earlier, turn, start)
+    proof sides_join(border, start, end)
     border.append(start.sides_to(end))
     brush = end
   }
 
   border + brush.front()
+}
+
+// If the brush went north and back south, or south and back north, it left a strip at the turn and
+// has now painted it again. This goes clockwise around that strip, to take one coat off.
+fn second_coat(earlier: Brush, turn: Brush, now: Brush) -> List<Segment> {
+  claim is_loop(result)
+  claim every point: Point {
+    -Int(earlier.holds(point) and not turn.holds(point) and now.holds(point))
+      <= winding_of(result, point)
+      <= 0
+  }
+
+  (west, east) = (max(earlier.west(), now.west()), min(earlier.east(), now.east()))
+  (south, north) = (max(earlier.south(), now.south()), min(earlier.north(), now.north()))
+  if turn.center.y > now.center.y {
+    clockwise(west, south, east, min(north, turn.south()))
+  } else {
+    clockwise(west, max(south, turn.north()), east, north)
+  }
+}
+
+fn clockwise(
+  west: Coordinate,
+  south: Coordinate,
+  east: Coordinate,
+  north: Coordinate,
+) -> List<Segment> {
+  claim is_loop(result)
+  claim every point: Point {
+    winding_of(result, point) == -Int(west <= point.x < east and south <= point.y < north)
+  } by {
+    prove every side in result { side.winding(point) == level_winding(side, point) } by {
+      along_an_axis(side, point)
+    }
+  }
+
+  if west >= east or south >= north { return [] }
+
+  (a, b) = (Point { x: west, y: south }, Point { x: west, y: north })
+  (c, d) = (Point { x: east, y: north }, Point { x: east, y: south })
+  [Segment.between(a, b), Segment.between(b, c), Segment.between(c, d), Segment.between(d, a)]
+}
+
+// Returns the same figure, without the stretches where two level segments run against each other.
+fn shortened(border: [Segment]) -> List<Segment> {
+  claim is_same_figure(result, border)
+
+  var kept = border.filter(segment => segment.rise() != 0)
+  level = border.filter(segment => segment.rise() == 0).sorted_by(it => (it.west.y, it.west.x))
+  spec sloped = kept
+  proof parts_make_figure(border, sloped, level)
+  var unpaired = List<Segment>()
+  for at, next in level {
+    invariant is_same_figure(kept + unpaired, sloped + level[..at])
+
+    pair_up(edit kept, edit unpaired, next)
+  }
+
+  kept + unpaired
+}
+
+// If the last unpaired segment is opposed to the next, this keeps just what sticks out at each end.
+fn pair_up(edit kept: List<Segment>, edit unpaired: List<Segment>, next: Segment) {
+  claim is_same_figure(kept + unpaired, old kept + old unpaired + [next])
+
+  last = unpaired.pop() else return unpaired.push(next)
+  if not are_opposed(last, next) { return unpaired.extend([last, next]) }
+
+  one_end = Segment.between(last.start(), next.finish())
+  other_end = Segment.between(next.start(), last.finish())
+  proof finishes_swap(last, next, one_end, other_end)
+  kept.extend([one_end, other_end])
+}
+
+// They're level, and go opposite ways along some of the same stretch.
+fn are_opposed(a: Segment, b: Segment) -> Bool {
+  a.rise() == 0
+    and b.rise() == 0
+    and a.west.y == b.west.y
+    and a.is_reversed != b.is_reversed
+    and max(a.west.x, b.west.x) < min(a.east.x, b.east.x)
 }
 
 // A square that's heading for one of its corners. Every border is drawn counterclockwise, so those
@@ -146,10 +252,20 @@ fn Brush.ready_for(self, edge: Segment) -> Brush {
   }
 }
 
+fn Brush.is_quarter_turn_from(self, other: Brush) -> Bool {
+  @center == other.center
+    and (@heads_east == other.heads_east) != (@heads_north == other.heads_north)
+}
+
+fn Brush.west(self) -> Coordinate { @center.x - @margin }
+fn Brush.east(self) -> Coordinate { @center.x + @margin }
+fn Brush.south(self) -> Coordinate { @center.y - @margin }
+fn Brush.north(self) -> Coordinate { @center.y + @margin }
+
 fn Brush.corner(self, is_east: Bool, is_north: Bool) -> Point {
   Point {
-    x: if is_east { @center.x + @margin } else { @center.x - @margin },
-    y: if is_north { @center.y + @margin } else { @center.y - @margin },
+    x: if is_east { @east() } else { @west() },
+    y: if is_north { @north() } else { @south() },
   }
 }
 
@@ -172,4 +288,19 @@ fn Brush.back(self) -> List<Segment> {
 
 fn Brush.sides_to(self, end: Brush) -> List<Segment> {
   [Segment.between(@right(), end.right()), Segment.between(end.left(), @left())]
+}
+
+// In a quarter turn, the left and right corners each move along one side of the brush.
+fn Brush.turn_to(self, next: Brush) -> List<Segment> {
+  proved require @is_quarter_turn_from(next) and next.margin == @margin
+  claim every point: Point {
+    winding_of(result, point) + winding_of(next.front(), point) == winding_of(@front(), point)
+  } by {
+    top_and_bottom(self, point)
+    top_and_bottom(next, point)
+    along_an_axis(result[0], point)
+    along_an_axis(result[1], point)
+  }
+
+  @sides_to(next)
 }

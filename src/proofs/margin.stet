@@ -228,3 +228,85 @@ proof fn out_of_reach(edge: Segment, shift: Int, margin: Margin) {
     }
   }
 }
+
+spec fn is_loop(segments: [Segment]) -> Bool {
+  (every x: Coordinate { crossings(segments, x) == 0 })
+    and every point: Point { ends_under(segments, point) == 0 }
+}
+
+spec fn is_same_figure(a: [Segment], b: [Segment]) -> Bool {
+  (every x: Coordinate { crossings(a, x) == crossings(b, x) }) and every point: Point {
+    ends_under(a, point) == ends_under(b, point) and winding_of(a, point) == winding_of(b, point)
+  }
+}
+
+spec fn level_winding(line: Segment, point: Point) -> Int {
+  if line.west.y <= point.y { line.crossing(point.x) } else { 0 }
+}
+
+// Ground that the brush left at its last turn, and has come back to, has at least two coats.
+spec fn has_coats(border: [Segment], earlier: Brush, turn: Brush, brush: Brush) -> Bool {
+  every point: Point {
+    winding_of(border, point) + winding_of(brush.front(), point)
+      >= Int(earlier.holds(point) and not turn.holds(point))
+        + Int(turn.holds(point) or brush.holds(point))
+  }
+}
+
+proof fn loop_joins(border: [Segment], more: [Segment], brush: Brush) {
+  require leads(border, brush.left(), brush.right()), is_loop(more)
+  claim leads(border + more, brush.left(), brush.right())
+}
+
+proof fn sides_join(border: [Segment], from: Brush, to: Brush) {
+  require leads(border, from.left(), from.right())
+  claim leads(border + from.sides_to(to), to.left(), to.right())
+}
+
+proof fn parts_make_figure(border: [Segment], sloped: [Segment], level: [Segment]) {
+  require sloped == border.filter(segment => segment.rise() != 0)
+  require is_permutation(level, border.filter(segment => segment.rise() == 0))
+  claim is_same_figure(sloped + level, border)
+
+  order_is_ignored(level, border.filter(segment => segment.rise() == 0))
+  prove every point: Point {
+    winding_of(border, point) == winding_of(sloped, point) + winding_of(level, point)
+  } by {
+    windings_add_up(border, point)
+  }
+}
+
+proof fn order_is_ignored(a: [Segment], b: [Segment]) {
+  require is_permutation(a, b)
+  claim is_same_figure(a, b)
+}
+
+proof fn windings_add_up(border: [Segment], point: Point) {
+  claim winding_of(border, point)
+    == winding_of(border.filter(segment => segment.rise() != 0), point)
+      + winding_of(border.filter(segment => segment.rise() == 0), point)
+
+  if border.size > 0 { windings_add_up(border[..border.size - 1], point) }
+}
+
+// What level segments wind around depends only on where they start and finish.
+proof fn finishes_swap(a: Segment, b: Segment, c: Segment, d: Segment) {
+  require are_opposed(a, b)
+  require c == Segment.between(a.start(), b.finish()), d == Segment.between(b.start(), a.finish())
+  claim every x: Coordinate {
+    a.crossing(x) + b.crossing(x) == c.crossing(x) + d.crossing(x)
+  }
+
+  claim every point: Point {
+    a.ends_under(point) + b.ends_under(point) == c.ends_under(point) + d.ends_under(point)
+  }
+
+  claim every point: Point {
+    a.winding(point) + b.winding(point) == c.winding(point) + d.winding(point)
+  } by {
+    along_an_axis(a, point)
+    along_an_axis(b, point)
+    along_an_axis(c, point)
+    along_an_axis(d, point)
+  }
+}
