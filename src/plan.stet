@@ -74,7 +74,14 @@ pub fn fewest_splits(
     search.explore_one_more(room)
   }
 
-  if search.has_detoured { return search.fewest_known_splits(allowed, budget, room) }
+  if search.has_detoured {
+    splits = search.fewest_known_splits(allowed, budget, room)
+
+    // A miss that has a use for far more cells than its budget spends nearly all of it.
+    at_least = min(search.useful_count / 2, budget - extra_budget)
+    if splits is none and at_least > room { fail Unfinished { at_least } }
+    return splits
+  }
 
   // No plan needs more cells than that took, so the rest of a generous budget costs no time.
   // There are fewer cells than roots only if some had just a hairline, which a split may drop.

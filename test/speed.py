@@ -57,6 +57,10 @@ for budget in 10**4, 10**5, 10**6:
         listings, _ = run(striped, f"{option} --budget {budget}")
         assert listings[0]["meets_target"] and cell_count(listings) == cells
 
+# At lower targets it misses, with more cells than the total.
+listings, _ = run(striped, "--total-budget 1891 --budget 3000")
+assert listings[0]["target_percent"] == 11.5 and cell_count(listings) == 1891
+
 
 def turned(rings, degrees):
     """Turns a scene about its middle and rounds it, as reprojecting an image would."""
