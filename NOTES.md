@@ -1,7 +1,7 @@
 # Notes
 
 ## Open questions
-- What should happen to a scene that has ground in more cells of `--min-level` than its budget allows? The ticket doesn't say, and any listing of it would break rule 1, 4 or 13. For now the run is refused: it names every such scene, writes nothing and exits with 2.
+None.
 
 ## Rules that must always hold
 1. Every usable part of a scene lies within one of its cells, on either side of the date line and at any `--cloud-margin`, unless it's a hairline (see below).
@@ -20,6 +20,7 @@
 14. Without `--min-level`, or with 0, no scene is refused for its budget, and the option costs no time or memory.
 15. Rounding never decides which way an edge of 180° or 360° goes, or whether it's refused.
 16. Where targets are met, shared or not, the time follows the cells used, however generous the budget. README.md gives the limits that remain.
+17. If `--min-level` needs more cells than a scene's budget, the run is refused: it names every such scene, writes nothing and exits with 2.
 
 ## Other rules
 - The grid is of longitude and latitude, with GeoJSON in and JSON Lines out.
@@ -54,4 +55,5 @@
 - The shared target is the lowest `--target` at which the catalog fits `--total-budget`, and no lower than a `--target` that's given. It's reported even if no scene uses it, as in an empty catalog.
 - The least false area, the fewest cells for a target, a miss and the shared target all go by the listings that have no cell coarser than `--min-level`.
 - Mistakes in the catalog come before scenes that `--min-level` puts over their budgets, and those come before a total budget that's too small. Only the first kind that's found is reported.
-- Within about 100 m of a pole, a listing with no target may pass over a useful split, so a miss can have fewer cells than a looser target takes. With such a scene, the shared target still fits and the hundredth below it doesn't, but one that's lower still might fit, and so might a total that's refused.
+- A tiny scene within some kilometers of a pole may fall slightly short of the best listing. With no target it may pass over a useful split, so a miss can have fewer cells than a looser target takes. With such a scene, the shared target still fits and the hundredth below it doesn't, but one that's lower still might fit, and so might a total that's refused.
+- A scene at the limit on searching may also fall short, or miss a target needlessly. With such a scene, the shared target still fits, but a lower one might too.

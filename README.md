@@ -80,7 +80,15 @@ A margin costs time, and more so for many or jagged clouds. These were measured 
 | One scene with 40,000 small clouds | 2.5 s | 34 s |
 
 A margin that spans many jags is far slower. At 0.02, the jagged cloud of 5,000 corners takes 43 s,
-while the smooth one stays under 0.3 s.
+while the smooth one stays under 0.3 s. The steps of a pixel mask don't count as jags, even if the
+mask was turned a little, as by reprojecting it. This is one scene with 200 round clouds, traced along
+pixels of 0.0001°, which has about 85,000 corners:
+
+| Mask | No margin | 0.001 | 0.01 |
+|-|-:|-:|-:|
+| Not turned | 0.2 s | 0.2 s | 0.2 s |
+| Turned by 1° | 0.25 s | 1.1 s | 1.2 s |
+| Turned by 30° | 0.3 s | 1.5 s | 3.3 s |
 
 ## Targets
 A target is a number from 0 to 10000 in whole hundredths. A listing meets it if its overstatement,
@@ -120,9 +128,10 @@ missed 23.31%: taveuni
 targets met: 2 of 3
 ```
 
-Where a target is met, the time follows the cells used, whatever the budget. A miss takes about half
-as long again as it would with no target. `--total-budget` keeps every scene in memory, and tries
-several targets. These were measured on one core, for 20,000 scenes with three clouds each:
+Where targets are met, shared or not, the time follows the cells used, however generous the budget.
+A miss takes about half as long again as it would with no target. `--total-budget` keeps every scene
+in memory, and tries several targets. These were measured on one core, for 20,000 scenes with three
+clouds each:
 
 | Options | Cells | Time | Memory |
 |-|-:|-:|-:|
@@ -131,6 +140,28 @@ several targets. These were measured on one core, for 20,000 scenes with three c
 | `--budget 1000 --total-budget 1280000` | 1,279,584 | 27 s | 22 MB |
 
 With ten times the scenes and the total, the last takes 4 minutes and 200 MB.
+
+Each cell costs more where the false area is spread thinly. This is a 1° box that loses a tenth of
+its ground to 199 thin stripes, with `--budget 1000000`:
+
+| Options | Cells | Time | Memory |
+|-|-:|-:|-:|
+| `--total-budget 300` | 299 | 0.2 s | 40 MB |
+| `--target 11.5` | 1,891 | 0.1 s | 42 MB |
+| `--target 11.2` | 4,432 | 0.3 s | 87 MB |
+| `--total-budget 5000` | 4,912 | 2.5 s | 125 MB |
+| `--target 11` | 19,644 | 6 s | 435 MB |
+
+These limits remain:
+
+- The time grows with the square of the cells that one scene uses. If the striped scene takes 60,000,
+  a target takes 40 s, and a total budget several minutes, since each trial takes that long.
+- If a scene's only false area is in stripes or specks, as when its outline is exactly a cell, no
+  split gains until the cells are that small. The search then goes through all the cells of that size
+  that the limit on searching allows. Such a scene of 1.4° with 300 stripes takes 18 s and 900 MB with
+  `--total-budget 300`, and stripes that are half as wide make four times as many cells to search.
+- A scene may miss one of the targets that a total budget tries. If the catalog could still fit, that
+  miss is worked out in full, in a time that goes by the scene's budget.
 
 ## Coarsest level
 With `--min-level N`, no cell is coarser than level N, full or partial, so every key has at least N
@@ -185,12 +216,15 @@ and `1` are the western and eastern hemispheres, and a key's length is its level
 ## How the cells are chosen
 It searches for the splits that leave the least false area within the budget, and makes no split
 that leads to no gain. The search stops once its plan can't be beaten. If it passes
-16 × (budget + 128) explored cells before then, it takes the best plan that it has.
+16 × (budget + 128) explored cells before then, it takes the best plan that it has. When most of its
+splits gain nothing, it also makes detours to the cells where splits have gained, which don't count
+toward that limit.
 
 The search for a target has that limit too. As soon as it has found a number of cells that's enough,
-it takes that as its budget, and looks for fewer. So a scene that reaches the limit may have more
-cells than it needs, or miss a target that its budget could meet. It never misses one that its
-listing with no target meets.
+it takes that as its budget, or twice that after a detour, and looks for fewer. So a scene that
+reaches the limit may have more cells than it needs, miss a target that its budget could meet, or
+leave a shared target a little higher than it need be. It never misses a target that its listing with
+no target meets.
 
 On one core, 200,000 scenes with three clouds each take about a minute and 30 MB. But one scene can
 be slow, in two ways:
@@ -255,7 +289,11 @@ These are only tested:
 - Reading the catalog and the command line.
 - That a ring holds the right ground once it's laid flat. Tests compare generated rings with a model
   of the globe, including rings that go around a pole, have corners at both 180° and -180°, are as
-  wide as the world, or are traced several times.
+  wide as the world, or are traced several times. Shapes that stand on a pole are compared with how
+  they're drawn.
+- That rounding never decides an edge of 180° or 360°. Tests compare generated rings that have 16
+  decimal places with ones that are never rounded.
+- How long a run takes. A script limits it for generated stripes, specks and pixel masks.
 - That a cell that only just touches a margin isn't full, and that one that's clear of it is. Tests
   compare generated clouds with an exact model.
 - That each scene's line reaches the file as the right JSON. The proofs end where the id, the two
@@ -267,7 +305,8 @@ These are only tested:
 - That `--min-level` refuses only the scenes that it has to, and that nothing is written then. Tests
   compare the cells that it calls for with those of that level that have some usable area.
 - That the shared target is the lowest that fits, in any order, and that every scene is written at
-  it. With a tiny scene near a pole, a lower one might fit too (NOTES.md and REVIEWS.md).
+  it. With a tiny scene near a pole, or one at the limit on searching, a lower one might fit too
+  (NOTES.md).
 - That the rest of a run doesn't crash, and that a run ends, writes nothing after a mistake, and
   tells an archive from a file that it may replace. Overflows and indexes that aren't proved safe
   are checked at run time.

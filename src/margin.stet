@@ -234,7 +234,7 @@ fn are_opposed(a: Segment, b: Segment) -> Bool {
     and max(a.west.x, b.west.x) < min(a.east.x, b.east.x)
 }
 
-// A square that's heading for one of its corners. Every border is drawn counterclockwise, so those
+// A square that's heading for one of its corners. Every stroke is drawn counterclockwise, so those
 // that overlap never cancel.
 data Brush { center: Point, margin: Margin, heads_east: Bool = true, heads_north: Bool = true }
   where center.x.abs() + margin <= 2 * full_turn, center.y.abs() + margin <= 2 * full_turn

@@ -1,8 +1,8 @@
 // Finds the lowest target at which a whole catalog fits one budget.
 //
 // A lower target takes at least as many cells, except beside a pole (see NOTES.md), so this closes
-// in on it by trying targets. It starts from the loosest, since one that's far too low could use up
-// every scene's own budget.
+// in on it by trying targets. It starts from the loosest, since one that's far too low costs the
+// most to try.
 import ./cover { Areas, Cover, Outcome }
 import ./footprint
 import ./grid { Levels }
