@@ -181,10 +181,6 @@ fn clockwise(
   claim is_loop(result)
   claim every point: Point {
     winding_of(result, point) == -Int(west <= point.x < east and south <= point.y < north)
-  } by {
-    prove every side in result { side.winding(point) == level_winding(side, point) } by {
-      along_an_axis(side, point)
-    }
   }
 
   if west >= east or south >= north { return [] }

@@ -240,10 +240,6 @@ spec fn is_same_figure(a: [Segment], b: [Segment]) -> Bool {
   }
 }
 
-spec fn level_winding(line: Segment, point: Point) -> Int {
-  if line.west.y <= point.y { line.crossing(point.x) } else { 0 }
-}
-
 // Ground that the brush left at its last turn, and has come back to, has at least two coats.
 spec fn has_coats(border: [Segment], earlier: Brush, turn: Brush, brush: Brush) -> Bool {
   every point: Point {
@@ -304,6 +300,7 @@ proof fn finishes_swap(a: Segment, b: Segment, c: Segment, d: Segment) {
   claim every point: Point {
     a.winding(point) + b.winding(point) == c.winding(point) + d.winding(point)
   } by {
+    // All four are level.
     along_an_axis(a, point)
     along_an_axis(b, point)
     along_an_axis(c, point)
