@@ -86,9 +86,9 @@ pixels of 0.0001°, which has about 85,000 corners:
 
 | Mask | No margin | 0.001 | 0.01 |
 |-|-:|-:|-:|
-| Not turned | 0.2 s | 0.2 s | 0.2 s |
+| Not turned | 0.15 s | 0.3 s | 0.2 s |
 | Turned by 1° | 0.25 s | 1.1 s | 1.2 s |
-| Turned by 30° | 0.3 s | 1.5 s | 3.3 s |
+| Turned by 30° | 0.25 s | 1.5 s | 2 s |
 
 ## Targets
 A target is a number from 0 to 10000 in whole hundredths. A listing meets it if its overstatement,
@@ -294,6 +294,7 @@ These are only tested:
 - That rounding never decides an edge of 180° or 360°. Tests compare generated rings that have 16
   decimal places with ones that are never rounded.
 - How long a run takes. A script limits it for generated stripes, specks and pixel masks.
+  slow/speed.sh, which the gate doesn't run, draws more of them.
 - That a cell that only just touches a margin isn't full, and that one that's clear of it is. Tests
   compare generated clouds with an exact model.
 - That each scene's line reaches the file as the right JSON. The proofs end where the id, the two

@@ -1,7 +1,8 @@
 #!/usr/bin/env python3
 """Runs the built program on scenes that could stall it.
 
-Limits are on processor time, so that a busy machine doesn't matter.
+Limits are on processor time, so that a busy machine doesn't matter. The one argument, if any,
+is how many rounds of thinly clouded scenes to draw.
 """
 import json
 import math
@@ -9,7 +10,9 @@ import os
 import random
 import resource
 import subprocess
+import sys
 
+ROUNDS = int(sys.argv[1]) if len(sys.argv) > 1 else 1
 random.seed(1)
 
 
@@ -87,7 +90,7 @@ def mesh():
 
 # Whatever a budget reaches, a target or a total reaches with no more cells, and in a time that goes
 # by those cells, however much more budget there is.
-for clouds in [fine_stripes, fine_stripes, mesh, lambda: specks(2000, 0.002)] * 3:
+for clouds in [fine_stripes, fine_stripes, mesh, lambda: specks(2000, 0.002)] * ROUNDS:
     outline = box(-59, -35, random.uniform(-58.2, -58), random.uniform(-34.2, -34))
     outline, *rings = turned([outline] + clouds(), random.choice([0, 90, random.uniform(0, 90)]))
     scene, twin = feature(outline, rings), feature(outline, rings, "twin")
