@@ -114,6 +114,8 @@ fn Search.fewest_known_splits(edit self, allowed: Int, budget: Budget, room: Int
       @spare = enough
       break
     }
+
+    if @spare / 2 > room { fail Unfinished { at_least: @spare / 2 } }
   }
 
   // Searching is cheap without hopeful plans, so it looks twice as far for a better one.
