@@ -3,18 +3,10 @@ import json
 import server/scenarios {
   CommandResult, check_all_or_nothing, read_file, run_command, start_command, write_file,
 }
-
-// This is two cells of level 3, one on each side of the date line, and a cloud hides half of one.
-const pacific = `{"type":"Feature","id":"pacific","geometry":{"type":"Polygon","coordinates":`
-  + `[[[135,0],[-135,0],[-135,45],[135,45],[135,0]]]},"properties":{"cell_budget":2,"gsd":0.70,`
-  + `"clouds":{"type":"Polygon","coordinates":[[[130,-5],[157.5,-5],[157.5,50],[130,50],[130,-5]]]}}}`
-
-// Its hole is the whole of it.
-const overcast = `{"type":"Feature","id":"overcast","geometry":{"type":"MultiPolygon",`
-  + `"coordinates":[[[[0,0],[1,0],[0,1],[0,0]],[[0,0],[0,1],[1,0],[0,0]]]]}}`
-
-const square = `{"type":"Feature","id":"square","geometry":{"type":"Polygon","coordinates":`
-  + `[[[-1,-1],[46,-1],[46,46],[-1,46],[-1,-1]]]}}`
+import ./samples {
+  degree_box, feature, fiji, having, hollow, inner_box, mosaic, overcast, pacific, pampa, salta,
+  square,
+}
 
 const old_catalog = `{"id":"a","cell_budget":1,"full_cells":[],"partial_cells":["01210332"],`
   + `"usable_km2":10189.646785,"listed_km2":20161.497841,"false_km2":9971.851056,`
@@ -25,7 +17,7 @@ fn with_tool(commands: fn()) {
   scenarios.run(
     main,
     autostart: false,
-    files: [("in", "{pacific}\n{overcast}\n"), ("out", old_catalog)],
+    files: [("in", "{pacific}\n{hollow}\n"), ("out", old_catalog)],
     commands,
   )
 }
@@ -35,7 +27,7 @@ test "it writes the new catalog, and prints the report" with scenarios {
   report = """
         full  partial     usable km2      false km2  overstated  scene
            0        2   33812893.325   11270964.442      33.33%  pacific
-           0        0          0.000          0.000           -  overcast
+           0        0          0.000          0.000           -  hollow
            0        2   33812893.325   11270964.442      33.33%  total of 2 scenes
 
     """
@@ -45,7 +37,7 @@ test "it writes the new catalog, and prints the report" with scenarios {
       `{"id":"pacific","cell_budget":2,"full_cells":[],"partial_cells":["020","131"],`
         + `"usable_km2":33812893.324846,"listed_km2":45083857.766462,"false_km2":11270964.441615,`
         + `"overstatement_percent":33.33,"properties":{"gsd":0.70}}`,
-      `{"id":"overcast","cell_budget":64,"full_cells":[],"partial_cells":[],"usable_km2":0,`
+      `{"id":"hollow","cell_budget":64,"full_cells":[],"partial_cells":[],"usable_km2":0,`
         + `"listed_km2":0,"false_km2":0,"overstatement_percent":null,"properties":{}}`,
     ]
   })
@@ -65,7 +57,7 @@ test "the options set the budget and the finest level" with scenarios {
 }
 
 test "every mistake is reported, and nothing is written" with scenarios {
-  input = [square, pacific.replace("45", "95"), overcast, square].join("\n")
+  input = [square, pacific.replace("45", "95"), hollow, square].join("\n")
   stderr = """
     footprints: line 2: geometry.coordinates[0][2][1]: must be from -90 to 90 degrees
     footprints: line 4: id: is the id of an earlier scene
@@ -83,13 +75,13 @@ test "a wrong command line changes no file" with scenarios {
     each("in", "in -o ./in", "missing -o out", "in -o out -b 0", "in -o out --max-level 25")
   with_tool(() => {
     expect run_command(arguments).exit_code == 2
-    expect read_file("in") == "{pacific}\n{overcast}\n" and read_file("out") == old_catalog
+    expect read_file("in") == "{pacific}\n{hollow}\n" and read_file("out") == old_catalog
   })
 }
 
 test "an id can't add a row to the report, or control the terminal" with scenarios {
   with_tool(() => {
-    report = run_command("- -o out", input: overcast.replace("overcast", `a\n\u001b[2J`)).stdout
+    report = run_command("- -o out", input: hollow.replace("hollow", `a\n\u001b[2J`)).stdout
     expect report.lines().size == 3 and not report.contains("\u{1b}")
   })
 }
@@ -158,7 +150,7 @@ test "a run can replace its own output, whatever properties it passed on" with s
 }
 
 test "a box that's wider than the world is a mistake" with scenarios {
-  mosaic = `{"type":"Feature","id":"mosaic","geometry":{"type":"Polygon","coordinates":`
+  too_wide = `{"type":"Feature","id":"too-wide","geometry":{"type":"Polygon","coordinates":`
     + `[[[-180.01,-10],[180.01,-10],[180.01,10],[-180.01,10],[-180.01,-10]]]},"properties":{}}`
   stderr = """
     footprints: line 1: geometry.coordinates[0][1][0]: must be within 360 degrees of the longitude before it
@@ -166,20 +158,9 @@ test "a box that's wider than the world is a mistake" with scenarios {
 
     """
   with_tool(() => {
-    expect run_command("- --out new", input: mosaic) == CommandResult { exit_code: 1, stderr }
+    expect run_command("- --out new", input: too_wide) == CommandResult { exit_code: 1, stderr }
     expect read_file("new") is none
   })
-}
-
-// Each ring is the text of its positions.
-fn feature(id: Str, outline: [Str], clouds: [Str]) -> Text {
-  `{"type":"Feature","id":"`
-    + id
-    + `","geometry":{"type":"Polygon","coordinates":[`
-    + outline.map(ring => "[{ring}]").join(",")
-    + `]},"properties":{"clouds":{"type":"MultiPolygon","coordinates":[`
-    + clouds.map(ring => "[[{ring}]]").join(",")
-    + "]}}}"
 }
 
 // Expects the report, and a new catalog that agrees with it.
@@ -211,9 +192,6 @@ fn expect_report(options: Str, scenes: [Text], report: Str, source: Str = "in") 
   })
 }
 
-const pampas = "[-59,-35],[-58,-35],[-58,-34],[-59,-34],[-59,-35]"
-const middle = "[-58.7,-34.7],[-58.3,-34.7],[-58.3,-34.3],[-58.7,-34.3],[-58.7,-34.7]"
-
 test "a run that's repeated writes the same catalog again" with scenarios {
   report = """
         full  partial     usable km2      false km2  overstated  scene
@@ -222,21 +200,21 @@ test "a run that's repeated writes the same catalog again" with scenarios {
 
     """
   with_tool(() => {
-    expect run_command("- --out out --budget 1", input: feature("a", [pampas], []))
+    expect run_command("- --out out --budget 1", input: feature("a", [degree_box], []))
       == CommandResult { stdout: report }
     expect read_file("out") == old_catalog
   })
 }
 
 test "ground that a ring goes around twice is inside it" with scenarios {
-  twice = middle + ",[-58.3,-34.7],[-58.3,-34.3],[-58.7,-34.3],[-58.7,-34.7]"
+  twice = inner_box + ",[-58.3,-34.7],[-58.3,-34.3],[-58.7,-34.3],[-58.7,-34.7]"
   looped = "[-58.9,-34.9],[-58.3,-34.9],[-58.3,-34.3],[-58.7,-34.3],[-58.7,-34.7],[-58.1,-34.7],"
     + "[-58.1,-34.1],[-58.9,-34.1],[-58.9,-34.9]"
   scenes = [
-    feature("cloud", [pampas], [twice]),
+    feature("cloud", [degree_box], [twice]),
     feature("outline", [twice], []),
-    feature("hole", [pampas, twice], []),
-    feature("loop", [pampas], [looped]),
+    feature("hole", [degree_box, twice], []),
+    feature("loop", [degree_box], [looped]),
     feature("eight", ["[-59,-35],[-58,-34],[-58,-35],[-59,-34],[-59,-35]"], []),
   ]
   report = """
@@ -254,8 +232,8 @@ test "ground that a ring goes around twice is inside it" with scenarios {
 
 test "a ring may be traced twice around a pole, or across the date line" with scenarios {
   cap = "[0,-80],[120,-80],[-120,-80],".repeat(2) + "[0,-80]"
-  fiji = "[179.5,-17],[-179.5,-17],[-179.5,-16],[179.5,-16],".repeat(2) + "[179.5,-17]"
-  scenes = [feature("cap", [cap], []), feature("fiji", [fiji], [])]
+  across = "[179.5,-17],[-179.5,-17],[-179.5,-16],[179.5,-16],".repeat(2) + "[179.5,-17]"
+  scenes = [feature("cap", [cap], []), feature("fiji", [across], [])]
   report = """
         full  partial     usable km2      false km2  overstated  scene
            0       32    3874521.476    1025862.502      26.48%  cap
@@ -283,12 +261,12 @@ test "a small margin removes the slivers beside a clipped cloud" with scenarios 
 }
 
 test "a margin grows a cloud, even across the date line, but not a hole" with scenarios {
-  fiji = "[179,-17],[180,-17],[180,-16],[179,-16],[179,-17]"
+  beside = "[179,-17],[180,-17],[180,-16],[179,-16],[179,-17]"
   beyond = "[-179.98,-16.7],[-179.5,-16.7],[-179.5,-16.3],[-179.98,-16.3],[-179.98,-16.7]"
   scenes = [
-    feature("box", [pampas], [middle]),
-    feature("hole", [pampas, middle], []),
-    feature("across", [fiji], [beyond]),
+    feature("box", [degree_box], [inner_box]),
+    feature("hole", [degree_box, inner_box], []),
+    feature("across", [beside], [beyond]),
   ]
   report = """
         full  partial     usable km2      false km2  overstated  scene
@@ -316,36 +294,9 @@ test "a margin is a number from 0 to 1" with scenarios {
   })
 }
 
-fn pampa(id: Str = "pampa") -> Text {
-  feature(
-    id,
-    ["[-62.31,-36.42],[-61.83,-36.33],[-61.95,-35.91],[-62.43,-36.01],[-62.31,-36.42]"],
-    [],
-  )
-}
-
-fn salta(id: Str = "salta") -> Text {
-  outline = "[-65.61,-24.98],[-65.22,-24.91],[-65.29,-24.53],[-65.68,-24.61],[-65.61,-24.98]"
-  feature(id, [outline], ["[-65.52,-24.83],[-65.17,-24.79],[-65.36,-24.58],[-65.52,-24.83]"])
-}
-
-fn taveuni() -> Text {
-  outline = "[179.83,-16.97],[-179.79,-16.91],[-179.86,-16.58],[179.76,-16.66],[179.83,-16.97]"
-  feature("fiji", [outline], [])
-}
-
-fn all_cloud() -> Text {
-  outline = "[-58.5,-34.7],[-58.3,-34.7],[-58.3,-34.5],[-58.5,-34.5],[-58.5,-34.7]"
-  feature("overcast", [outline], [pampas])
-}
-
-fn having(property: Str, scene: Str) -> Text {
-  scene.replace(`"properties":{`, `"properties":{` + property + ",")
-}
-
 test "each scene gets the fewest cells that meet the target, unless its budget is too small"
     with scenarios {
-  scenes = [pampa(), salta(), taveuni(), all_cloud(), having(`"cell_budget":5`, pampa("capped"))]
+  scenes = [pampa(), salta(), fiji(), overcast(), having(`"cell_budget":5`, pampa("capped"))]
   report = """
         full  partial     usable km2      false km2  overstated  scene
            0       19       2102.145        823.548      39.18%  pampa
@@ -442,7 +393,7 @@ test "a total budget is shared over a catalog that comes through a pipe" with sc
     targets met: 4 of 4
 
     """
-  scenes = [pampa(), salta(), taveuni(), all_cloud()]
+  scenes = [pampa(), salta(), fiji(), overcast()]
   expect_report("--max-level 14 --total-budget 45", scenes, report, source: "-")
 }
 
@@ -451,7 +402,7 @@ test "scenes keep their own targets and budgets, and twins are listed alike" wit
     pampa(),
     pampa("twin"),
     having(`"target_percent":60`, salta()),
-    having(`"cell_budget":2`, taveuni()),
+    having(`"cell_budget":2`, fiji()),
   ]
   report = """
         full  partial     usable km2      false km2  overstated  scene
@@ -479,12 +430,12 @@ test "the shared target goes no lower than --target" with scenarios {
     targets met: 3 of 3
 
     """
-  scenes = [pampa(), salta(), taveuni()]
+  scenes = [pampa(), salta(), fiji()]
   expect_report("--max-level 14 --total-budget 1000 --target 75", scenes, report)
 }
 
 test "a total that's too small is refused, with the least that would do" with scenarios {
-  input = [pampa(), having(`"target_percent":60`, salta()), taveuni(), all_cloud()].join("\n")
+  input = [pampa(), having(`"target_percent":60`, salta()), fiji(), overcast()].join("\n")
   stderr = "footprints: nothing was written; --total-budget must be at least 28\n"
   with_tool(() => {
     write_file("in", input)
@@ -499,7 +450,7 @@ test "a total that's too small is refused, with the least that would do" with sc
 
 test "a mistake in the catalog comes before a total that's too small" with scenarios {
   with_tool(() => {
-    write_file("in", [pampa(), taveuni(), having(`"target_percent":12.345`, salta())].join("\n"))
+    write_file("in", [pampa(), fiji(), having(`"target_percent":12.345`, salta())].join("\n"))
     result = run_command("in --out new --total-budget 1")
     expect result.exit_code == 1 and result.stdout == "" and read_file("new") is none
     expect result.stderr.contains("target_percent") and not result.stderr.contains("--total-budget")
@@ -530,10 +481,6 @@ test "with a total budget too, the output is the old catalog or the new one" wit
   with_tool(() => check_all_or_nothing("in -o out --total-budget 2"))
 }
 
-fn mosaic() -> Text {
-  feature("mosaic", ["[-68.1,-40.2],[-61.2,-39.9],[-61.5,-33.1],[-68.3,-33.4],[-68.1,-40.2]"], [])
-}
-
 test "the coarsest and finest levels may be equal" with scenarios {
   report = """
         full  partial     usable km2      false km2  overstated  scene
@@ -543,7 +490,7 @@ test "the coarsest and finest levels may be equal" with scenarios {
           16       22     464592.099     281412.315      60.57%  total of 3 scenes
 
     """
-  scenes = [mosaic(), pampa(), all_cloud()]
+  scenes = [mosaic(), pampa(), overcast()]
   expect_report("--min-level 8 --max-level 8", scenes, report)
 }
 
@@ -570,7 +517,7 @@ test "a target gets the fewest cells that aren't too coarse" with scenarios {
     targets met: 4 of 4
 
     """
-  scenes = [pampa(), taveuni(), having(`"cell_budget":6`, feature("farm", [farm], [])), all_cloud()]
+  scenes = [pampa(), fiji(), having(`"cell_budget":6`, feature("farm", [farm], [])), overcast()]
   expect_report("--min-level 11 --max-level 14 --target 400", scenes, report)
 }
 
@@ -585,7 +532,7 @@ test "the shared target goes by listings that aren't too coarse" with scenarios 
     targets met: 3 of 3
 
     """
-  scenes = [pampa(), salta(), taveuni()]
+  scenes = [pampa(), salta(), fiji()]
   expect_report("--min-level 12 --max-level 14 --total-budget 120", scenes, report)
 }
 
@@ -620,7 +567,7 @@ test "a coarsest level of 0 changes nothing" with scenarios {
 
 test "the coarsest level is a whole number from 0 to the finest" with scenarios {
   with_tool(() => {
-    write_file("in", all_cloud())
+    write_file("in", overcast())
     for wrong in ["15 --max-level 14", "25", "-1", "2.5", "coarse", ""] {
       result = run_command("in -o new --min-level {wrong}")
       expect result.exit_code == 2 and result.stdout == ""
@@ -634,7 +581,7 @@ test "the coarsest level is a whole number from 0 to the finest" with scenarios 
 test "every scene that the coarsest level puts over its budget is named, and nothing is written"
     with scenarios {
   options = each("", "--target 10000", "--total-budget 1000", "--total-budget 1")
-  scenes = [pampa(), mosaic(), all_cloud(), having(`"cell_budget":1`, pampa(`a\n\u001b`)), salta()]
+  scenes = [pampa(), mosaic(), overcast(), having(`"cell_budget":1`, pampa(`a\n\u001b`)), salta()]
   stderr = """
     footprints: scene mosaic: --min-level takes more cells than its budget of 35
     footprints: scene "a\\x0a\\x1b": --min-level takes more cells than its budget of 1
@@ -744,7 +691,7 @@ test "a ring that's drawn along one pole encloses that pole" with scenarios {
     feature("south", [south], []),
     feature("reversed", ["[-170,10],[-170,-90],[170,-90],[170,10],[0,10],[-170,10]"], []),
     feature("north", ["[-170,-10],[0,-10],[170,-10],[170,90],[-170,90],[-170,-10]"], []),
-    feature("under", [pampas], [south]),
+    feature("under", [degree_box], [south]),
     feature("clear", ["[77,28],[78,28],[78,29],[77,29],[77,28]"], [south]),
   ]
   report = """
@@ -790,7 +737,11 @@ test "a finely striped scene shares a small total, however generous its budget" 
     targets met: 1 of 1
 
     """
-  expect_report("--total-budget 300 --budget 1000000", [feature("striped", [pampas], gaps)], report)
+  expect_report(
+    "--total-budget 300 --budget 1000000",
+    [feature("striped", [degree_box], gaps)],
+    report,
+  )
 }
 
 test "a turned pixel mask gets its margin" with scenarios {
