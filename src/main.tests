@@ -163,33 +163,44 @@ test "a box that's wider than the world is a mistake" with scenarios {
   })
 }
 
-// Expects the report, and a new catalog that agrees with it.
-fn expect_report(options: Str, scenes: [Text], report: Str, source: Str = "in") {
+// Expects the report, and a new catalog that agrees with it. A `min_level` is passed as that
+// option, and every key is checked against it.
+fn expect_report(
+  options: Str,
+  scenes: [Text],
+  report: Str,
+  source: Str = "in",
+  min_level: Level? = none,
+) {
+  level_option = if min_level is some(level) { "--min-level {level}" } else { "" }
   with_tool(() => {
     write_file("in", scenes.join("\n"))
     expect run_command(
-      "{source} --out out {options}",
+      "{source} --out out {level_option} {options}",
       input: if source == "-" { scenes.join("\n") } else { "" },
     ) == CommandResult { stdout: report }
 
-    written = read_file("out") else panic("it was written")
-    expect written.lines().size == scenes.size
-    min_level = options.cut_text("--min-level ").1?.cut(' ').0.to_int() else 0
-    for at, line in written.lines() {
-      scene = json.parse(line)
-      counts = ["full_cells", "partial_cells"].map(name => "{scene.at(name).items().count()}")
-      areas = ["usable_km2", "false_km2"].map(name => scene.at(name).float().to_fixed(3))
-      expect report.lines()[at + 1].words().list()[..4].join(" ") == (counts + areas).join(" ")
-      for name in ["full_cells", "partial_cells"] {
-        expect scene.at(name).items().all(key => key.text().size >= min_level)
-      }
-
-      goal = scene.at("target_percent").opt_float() else continue
-      is_met = (scene.at("overstatement_percent").opt_float() else 0) <= goal
-      expect scene.at("meets_target").bool() == is_met
-      expect report.contains("missed {goal.to_fixed(2)}%: {scene.at("id").text()}\n") != is_met
-    }
+    expect_agrees_with(report, scenes.size, min_level else 0)
   })
+}
+
+fn expect_agrees_with(report: Str, scene_count: Int, min_level: Level) {
+  written = read_file("out") else panic("it was written")
+  expect written.lines().size == scene_count
+  for at, line in written.lines() {
+    scene = json.parse(line)
+    counts = ["full_cells", "partial_cells"].map(name => "{scene.at(name).items().count()}")
+    areas = ["usable_km2", "false_km2"].map(name => scene.at(name).float().to_fixed(3))
+    expect report.lines()[at + 1].words().list()[..4].join(" ") == (counts + areas).join(" ")
+    for name in ["full_cells", "partial_cells"] {
+      expect scene.at(name).items().all(key => key.text().size >= min_level)
+    }
+
+    goal = scene.at("target_percent").opt_float() else continue
+    is_met = (scene.at("overstatement_percent").opt_float() else 0) <= goal
+    expect scene.at("meets_target").bool() == is_met
+    expect report.contains("missed {goal.to_fixed(2)}%: {scene.at("id").text()}\n") != is_met
+  }
 }
 
 test "a run that's repeated writes the same catalog again" with scenarios {
@@ -279,14 +290,20 @@ test "a margin grows a cloud, even across the date line, but not a hole" with sc
   expect_report("--budget 500 --max-level 12 --cloud-margin 0.15", scenes, report)
 }
 
+// Expects each value to be refused, with a message that names the option, and nothing written.
+fn expect_refused(option: Str, values: [Str]) {
+  for value in values {
+    result = run_command("in -o new {option} {value}")
+    expect result.exit_code == 2 and result.stdout == ""
+    expect result.stderr.contains(option) and read_file("new") is none
+  }
+}
+
 test "a margin is a number from 0 to 1" with scenarios {
   with_tool(() => {
-    for wrong in ["1.5", "1.000000001", "-0.1", "-1e-30", "NaN", "inf", "1e999", "wide", ""] {
-      result = run_command("in -o new --cloud-margin {wrong}")
-      expect result.exit_code == 2 and result.stdout == ""
-      expect result.stderr.contains("cloud-margin") and read_file("new") is none
-    }
-
+    expect_refused("--cloud-margin", [
+      "1.5", "1.000000001", "-0.1", "-1e-30", "NaN", "inf", "1e999", "wide", "",
+    ])
     expect run_command("in -o out --cloud-margin 1").exit_code == 0
     for nothing in ["0", "1e-13"] {
       expect run_command("in -o out --cloud-margin {nothing}") == run_command("in -o out")
@@ -372,13 +389,9 @@ test "a miss names its scene as its row does" with scenarios {
 }
 
 test "a target is a number from 0 to 10000 in whole hundredths" with scenarios {
-  with_tool(
-    () => for wrong in ["-0.01", "10000.01", "12.345", "25%", "NaN", "inf", "1e999", ""] {
-      result = run_command("in -o new --target {wrong}")
-      expect result.exit_code == 2 and result.stdout == ""
-      expect result.stderr.contains("--target") and read_file("new") is none
-    }
-  )
+  with_tool(() => {
+    expect_refused("--target", ["-0.01", "10000.01", "12.345", "25%", "NaN", "inf", "1e999", ""])
+  })
 }
 
 test "a total budget is shared over a catalog that comes through a pipe" with scenarios {
@@ -467,12 +480,7 @@ test "a catalog with no scenes fits at the lowest target" with scenarios {
 
 test "a total budget is a whole number of at least 1" with scenarios {
   with_tool(() => {
-    for wrong in ["0", "-1", "2.5", "many", ""] {
-      result = run_command("in -o new --total-budget {wrong}")
-      expect result.exit_code == 2 and result.stdout == ""
-      expect result.stderr.contains("--total-budget") and read_file("new") is none
-    }
-
+    expect_refused("--total-budget", ["0", "-1", "2.5", "many", ""])
     expect run_command("in -o new --total-budget {Int.max_value()}").exit_code == 0
   })
 }
@@ -491,7 +499,7 @@ test "the coarsest and finest levels may be equal" with scenarios {
 
     """
   scenes = [mosaic(), pampa(), overcast()]
-  expect_report("--min-level 8 --max-level 8", scenes, report)
+  expect_report("--max-level 8", scenes, report, min_level: 8)
 }
 
 test "the budget that a coarsest level leaves goes where it gains most" with scenarios {
@@ -502,7 +510,7 @@ test "the budget that a coarsest level leaves goes where it gains most" with sce
 
     """
   scenes = [mosaic()]
-  expect_report("--min-level 8 --max-level 10 --budget 60", scenes, report)
+  expect_report("--max-level 10 --budget 60", scenes, report, min_level: 8)
 }
 
 test "a target gets the fewest cells that aren't too coarse" with scenarios {
@@ -518,7 +526,7 @@ test "a target gets the fewest cells that aren't too coarse" with scenarios {
 
     """
   scenes = [pampa(), fiji(), having(`"cell_budget":6`, feature("farm", [farm], [])), overcast()]
-  expect_report("--min-level 11 --max-level 14 --target 400", scenes, report)
+  expect_report("--max-level 14 --target 400", scenes, report, min_level: 11)
 }
 
 test "the shared target goes by listings that aren't too coarse" with scenarios {
@@ -533,7 +541,7 @@ test "the shared target goes by listings that aren't too coarse" with scenarios 
 
     """
   scenes = [pampa(), salta(), fiji()]
-  expect_report("--min-level 12 --max-level 14 --total-budget 120", scenes, report)
+  expect_report("--max-level 14 --total-budget 120", scenes, report, min_level: 12)
 }
 
 test "a miss keeps to the coarsest level" with scenarios {
@@ -550,7 +558,7 @@ test "a miss keeps to the coarsest level" with scenarios {
     having(`"target_percent":5,"cell_budget":50`, pampa()),
     having(`"target_percent":150`, salta()),
   ]
-  expect_report("--min-level 12 --max-level 14 --cloud-margin 0.01", scenes, report)
+  expect_report("--max-level 14 --cloud-margin 0.01", scenes, report, min_level: 12)
 }
 
 test "a coarsest level of 0 changes nothing" with scenarios {
@@ -562,18 +570,13 @@ test "a coarsest level of 0 changes nothing" with scenarios {
 
     """
   scenes = [mosaic(), pampa()]
-  expect_report("--min-level 0 --max-level 9 --budget 20", scenes, report)
+  expect_report("--max-level 9 --budget 20", scenes, report, min_level: 0)
 }
 
 test "the coarsest level is a whole number from 0 to the finest" with scenarios {
   with_tool(() => {
     write_file("in", overcast())
-    for wrong in ["15 --max-level 14", "25", "-1", "2.5", "coarse", ""] {
-      result = run_command("in -o new --min-level {wrong}")
-      expect result.exit_code == 2 and result.stdout == ""
-      expect result.stderr.contains("--min-level") and read_file("new") is none
-    }
-
+    expect_refused("--min-level", ["15 --max-level 14", "25", "-1", "2.5", "coarse", ""])
     expect run_command("in -o new --min-level 24").exit_code == 0
   })
 }
@@ -612,7 +615,10 @@ test "a mistake in the catalog comes before a scene that's over its budget" with
   })
 }
 
-const level_four = "--budget 128 --min-level 4 --max-level 4"
+// Level 4 has 128 cells on the globe, so this lists every one of them that has ground.
+fn expect_at_level_four(scenes: [Text], report: Str, options: Str = "") {
+  expect_report("--budget 128 --max-level 4 {options}", scenes, report, min_level: 4)
+}
 
 // The ring goes through these longitudes along 60° south, and back along 60° north.
 fn belt(longitudes: [Str]) -> Text {
@@ -637,7 +643,7 @@ test "an edge of 180 degrees goes the way that it's written, with any number of 
           72       90  649810420.847  145405713.917      22.38%  total of 3 scenes
 
     """
-  expect_report(level_four, scenes, report)
+  expect_at_level_four(scenes, report)
 }
 
 test "a band of such edges goes around the world, as an outline, a cloud or a hole" with scenarios {
@@ -656,7 +662,7 @@ test "a band of such edges goes around the world, as an outline, a cloud or a ho
           60       36  441729788.656   29509402.315       6.68%  total of 3 scenes
 
     """
-  expect_report("{level_four} --cloud-margin 0.5", scenes, report)
+  expect_at_level_four(scenes, report, "--cloud-margin 0.5")
 }
 
 test "a box of 360 degrees is as wide as the world, with any number of places" with scenarios {
@@ -673,7 +679,7 @@ test "a box of 360 degrees is as wide as the world, with any number of places" w
          172      116 1325189365.969   88528206.945       6.68%  total of 3 scenes
 
     """
-  expect_report(level_four, scenes, report)
+  expect_at_level_four(scenes, report)
 }
 
 test "a box that's a billionth of a degree wider than the world is a mistake" with scenarios {
@@ -704,7 +710,7 @@ test "a ring that's drawn along one pole encloses that pole" with scenarios {
          126      115  848080786.457  214979309.186      25.35%  total of 5 scenes
 
     """
-  expect_report(level_four, scenes, report)
+  expect_at_level_four(scenes, report)
 }
 
 test "an edge just over 180 degrees goes the short way, and one corner doesn't choose a pole"
@@ -720,7 +726,7 @@ test "an edge just over 180 degrees goes the short way, and one corner doesn't c
           60       65  442066672.695  108703960.109      24.59%  total of 2 scenes
 
     """
-  expect_report(level_four, scenes, report)
+  expect_at_level_four(scenes, report)
 }
 
 test "a finely striped scene shares a small total, however generous its budget" with scenarios {
@@ -760,6 +766,6 @@ test "a turned pixel mask gets its margin" with scenarios {
            9       30         29.903         18.063      60.41%  total of 1 scene
 
     """
-  options = "--budget 128 --min-level 15 --max-level 15 --cloud-margin 0.01"
-  expect_report(options, [feature("mask", [outline], [cloud])], report)
+  options = "--budget 128 --max-level 15 --cloud-margin 0.01"
+  expect_report(options, [feature("mask", [outline], [cloud])], report, min_level: 15)
 }
