@@ -1,15 +1,12 @@
 // These tests run the real main on a simulated machine. Those in runs/ do too, one topic to a file,
 // and use the helpers here.
 import json
-import server/scenarios {
-  CommandResult, check_all_or_nothing, read_file, run_command, start_command, write_file,
-}
+import server/scenarios { CommandResult, read_file, run_command, start_command, write_file }
 import ./samples {
-  degree_box, feature, fiji, having, hollow, inner_box, mosaic, overcast, pacific, pampa, salta,
-  square,
+  degree_box, feature, fiji, having, hollow, mosaic, overcast, pacific, pampa, salta, square,
 }
 
-const old_catalog = `{"id":"a","cell_budget":1,"full_cells":[],"partial_cells":["01210332"],`
+pub const old_catalog = `{"id":"a","cell_budget":1,"full_cells":[],"partial_cells":["01210332"],`
   + `"usable_km2":10189.646785,"listed_km2":20161.497841,"false_km2":9971.851056,`
   + `"overstatement_percent":97.86,"properties":{}}`
   + "\n"
@@ -71,24 +68,11 @@ test "every mistake is reported, and nothing is written" with scenarios {
   })
 }
 
-test "a wrong command line changes no file" with scenarios {
-  arguments =
-    each("in", "in -o ./in", "missing -o out", "in -o out -b 0", "in -o out --max-level 25")
-  with_tool(() => {
-    expect run_command(arguments).exit_code == 2
-    expect read_file("in") == "{pacific}\n{hollow}\n" and read_file("out") == old_catalog
-  })
-}
-
 test "an id can't add a row to the report, or control the terminal" with scenarios {
   with_tool(() => {
     report = run_command("- -o out", input: hollow.replace("hollow", `a\n\u001b[2J`)).stdout
     expect report.lines().size == 3 and not report.contains("\u{1b}")
   })
-}
-
-test "whatever fails, the output is the old catalog or the new one" with scenarios {
-  with_tool(() => check_all_or_nothing("in -o out"))
 }
 
 test "a lost report has its own exit code" with scenarios {
@@ -97,57 +81,6 @@ test "a lost report has its own exit code" with scenarios {
     process.close_output()
     expect process.wait_for_exit(1m) == 3
   })
-}
-
-test "an archive that comes through a pipe isn't replaced" with scenarios {
-  with_tool(() => {
-    write_file("archive.jsonl", "{square}\n")
-    result = run_command("- --out archive.jsonl", input: "{square}\n")
-    expect result.exit_code == 2 and result.stdout == "" and result.stderr.contains("--out")
-    expect read_file("archive.jsonl") == "{square}\n"
-  })
-}
-
-const replaceable: List<Text> = [
-  "",
-  old_catalog,
-  `{"full_cells":null}`,
-  `{"full_cells":[],"properties":{"geometry":1}}` + "\r\nanything",
-]
-
-const precious: List<Text> = [
-  square,
-  "\n{square}\n",
-  square.replace(",", ",\n"),
-  square.replace(`"id"`, `"full_cells":[],"id"`),
-  `{"type":"FeatureCollection","features":[` + square + "]}",
-  `{"type":"FeatureCollection","full_cells":[],"features":[` + square + "]}",
-  `{"full_cells":[],"geometry":null}`,
-  `{"properties":{"full_cells":[]}}`,
-  `{"full_cells":[]`,
-  `["full_cells"]`,
-  "\n{old_catalog}",
-  "\n",
-]
-
-test "however the input is given, only an empty file or an earlier output is replaced"
-    with scenarios {
-  (before, source) = (each(replaceable + precious), each("in", "-"))
-  with_tool(() => {
-    write_file("out", before)
-    result = run_command("{source} --out out", input: square)
-    if replaceable.has(before) {
-      expect result.exit_code == 0 and read_file("out") != before
-    } else {
-      expect result.exit_code == 2 and result.stdout == "" and result.stderr.contains("--out")
-      expect read_file("out") == before
-    }
-  })
-}
-
-test "a run can replace its own output, whatever properties it passed on" with scenarios {
-  input = pacific.replace(`"gsd":0.70`, `"type":"FeatureCollection","geometry":` + "[1,\n2]")
-  with_tool(() => for _ in 0..2 { expect run_command("- -o new", input: input).exit_code == 0 })
 }
 
 // Expects the report, and a new catalog that agrees with it. A `min_level` is passed as that
@@ -188,76 +121,6 @@ fn expect_agrees_with(report: Str, scene_count: Int, min_level: Level) {
     expect scene.at("meets_target").bool() == is_met
     expect report.contains("missed {goal.to_fixed(2)}%: {scene.at("id").text()}\n") != is_met
   }
-}
-
-test "a run that's repeated writes the same catalog again" with scenarios {
-  report = """
-        full  partial     usable km2      false km2  overstated  scene
-           0        1      10189.647       9971.851      97.86%  a
-           0        1      10189.647       9971.851      97.86%  total of 1 scene
-
-    """
-  with_tool(() => {
-    expect run_command("- --out out --budget 1", input: feature("a", [degree_box], []))
-      == CommandResult { stdout: report }
-    expect read_file("out") == old_catalog
-  })
-}
-
-test "a small margin removes the slivers beside a clipped cloud" with scenarios {
-  outline = "[-58.02,-34.03],[-57.97,-34.02],[-57.98,-33.97],[-58.03,-33.98],[-58.02,-34.03]"
-  cut = "[-58.003333,-34.026666]"
-  whole = "[-58.02,-34.03],{cut},[-57.97,-34.02],[-57.98,-33.97],[-58.03,-33.98],[-58.02,-34.03]"
-  half = "{cut},[-57.97,-34.02],[-57.98,-33.97],[-58.013333,-33.976667],{cut}"
-  scenes = [feature("overcast", [outline], [whole]), feature("clipped", [outline], [half])]
-  report = """
-        full  partial     usable km2      false km2  overstated  scene
-           0        0          0.000          0.000           -  overcast
-           1       19          8.882          4.727      53.22%  clipped
-           1       19          8.882          4.727      53.22%  total of 2 scenes
-
-    """
-  expect_report("--budget 500 --max-level 16 --cloud-margin 0.000002", scenes, report)
-}
-
-test "a margin grows a cloud, even across the date line, but not a hole" with scenarios {
-  beside = "[179,-17],[180,-17],[180,-16],[179,-16],[179,-17]"
-  beyond = "[-179.98,-16.7],[-179.5,-16.7],[-179.5,-16.3],[-179.98,-16.3],[-179.98,-16.7]"
-  scenes = [
-    feature("box", [degree_box], [inner_box]),
-    feature("hole", [degree_box, inner_box], []),
-    feature("across", [beside], [beyond]),
-  ]
-  report = """
-        full  partial     usable km2      false km2  overstated  scene
-           0       60       5196.688       4249.074      81.77%  box
-           7       45       8559.286       4035.112      47.14%  hole
-           6       23      10776.208       1768.181      16.41%  across
-          13      128      24532.182      10052.367      40.98%  total of 3 scenes
-
-    """
-  expect_report("--budget 500 --max-level 12 --cloud-margin 0.15", scenes, report)
-}
-
-// Expects each value to be refused, with a message that names the option, and nothing written.
-fn expect_refused(option: Str, values: [Str]) {
-  for value in values {
-    result = run_command("in -o new {option} {value}")
-    expect result.exit_code == 2 and result.stdout == ""
-    expect result.stderr.contains(option) and read_file("new") is none
-  }
-}
-
-test "a margin is a number from 0 to 1" with scenarios {
-  with_tool(() => {
-    expect_refused("--cloud-margin", [
-      "1.5", "1.000000001", "-0.1", "-1e-30", "NaN", "inf", "1e999", "wide", "",
-    ])
-    expect run_command("in -o out --cloud-margin 1").exit_code == 0
-    for nothing in ["0", "1e-13"] {
-      expect run_command("in -o out --cloud-margin {nothing}") == run_command("in -o out")
-    }
-  })
 }
 
 test "each scene gets the fewest cells that meet the target, unless its budget is too small"
@@ -334,12 +197,6 @@ test "a miss names its scene as its row does" with scenarios {
     report = run_command("- -o out --target 0", input: input).stdout
     [_, row, _, miss, "targets met: 0 of 1"] = report.lines() else panic("it has five lines")
     expect miss.strip_prefix("missed 0.00%: ") == row.cut_text("%  ").1
-  })
-}
-
-test "a target is a number from 0 to 10000 in whole hundredths" with scenarios {
-  with_tool(() => {
-    expect_refused("--target", ["-0.01", "10000.01", "12.345", "25%", "NaN", "inf", "1e999", ""])
   })
 }
 
@@ -427,17 +284,6 @@ test "a catalog with no scenes fits at the lowest target" with scenarios {
   })
 }
 
-test "a total budget is a whole number of at least 1" with scenarios {
-  with_tool(() => {
-    expect_refused("--total-budget", ["0", "-1", "2.5", "many", ""])
-    expect run_command("in -o new --total-budget {Int.max_value()}").exit_code == 0
-  })
-}
-
-test "with a total budget too, the output is the old catalog or the new one" with scenarios {
-  with_tool(() => check_all_or_nothing("in -o out --total-budget 2"))
-}
-
 test "the coarsest and finest levels may be equal" with scenarios {
   report = """
         full  partial     usable km2      false km2  overstated  scene
@@ -522,14 +368,6 @@ test "a coarsest level of 0 changes nothing" with scenarios {
   expect_report("--max-level 9 --budget 20", scenes, report, min_level: 0)
 }
 
-test "the coarsest level is a whole number from 0 to the finest" with scenarios {
-  with_tool(() => {
-    write_file("in", overcast())
-    expect_refused("--min-level", ["15 --max-level 14", "25", "-1", "2.5", "coarse", ""])
-    expect run_command("in -o new --min-level 24").exit_code == 0
-  })
-}
-
 test "every scene that the coarsest level puts over its budget is named, and nothing is written"
     with scenarios {
   options = each("", "--target 10000", "--total-budget 1000", "--total-budget 1")
@@ -583,24 +421,4 @@ test "a finely striped scene shares a small total, however generous its budget" 
     [feature("striped", [degree_box], gaps)],
     report,
   )
-}
-
-test "a turned pixel mask gets its margin" with scenarios {
-  outline = "[-58.529472,-34.530519],[-58.469481,-34.529472],[-58.470528,-34.469481],"
-    + "[-58.530519,-34.470528],[-58.529472,-34.530519]"
-  cloud = "[-58.496983,-34.500947],[-58.497018,-34.498948],[-58.498018,-34.498965],"
-    + "[-58.498035,-34.497965],[-58.499035,-34.497983],[-58.499053,-34.496983],"
-    + "[-58.501052,-34.497018],[-58.501035,-34.498018],[-58.502035,-34.498035],"
-    + "[-58.502017,-34.499035],[-58.503017,-34.499053],[-58.502982,-34.501052],"
-    + "[-58.501982,-34.501035],[-58.501965,-34.502035],[-58.500965,-34.502017],"
-    + "[-58.500947,-34.503017],[-58.498948,-34.502982],[-58.498965,-34.501982],"
-    + "[-58.497965,-34.501965],[-58.497983,-34.500965],[-58.496983,-34.500947]"
-  report = """
-        full  partial     usable km2      false km2  overstated  scene
-           9       30         29.903         18.063      60.41%  mask
-           9       30         29.903         18.063      60.41%  total of 1 scene
-
-    """
-  options = "--budget 128 --max-level 15 --cloud-margin 0.01"
-  expect_report(options, [feature("mask", [outline], [cloud])], report, min_level: 15)
 }
