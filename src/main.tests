@@ -2,9 +2,7 @@
 // and use the helpers here.
 import json
 import server/scenarios { CommandResult, read_file, run_command, start_command, write_file }
-import ./samples {
-  degree_box, feature, fiji, having, hollow, mosaic, overcast, pacific, pampa, salta, square,
-}
+import ./samples { feature, fiji, having, hollow, mosaic, overcast, pacific, pampa, salta, square }
 
 pub const old_catalog = `{"id":"a","cell_budget":1,"full_cells":[],"partial_cells":["01210332"],`
   + `"usable_km2":10189.646785,"listed_km2":20161.497841,"false_km2":9971.851056,`
@@ -41,7 +39,7 @@ test "it writes the new catalog, and prints the report" with scenarios {
   })
 }
 
-fn square_listed(options: Str) -> Text {
+pub fn square_listed(options: Str) -> Text {
   expect run_command("- -o out {options}", input: square).exit_code == 0
   read_file("out") else panic("it was written")
 }
@@ -121,167 +119,6 @@ fn expect_agrees_with(report: Str, scene_count: Int, min_level: Level) {
     expect scene.at("meets_target").bool() == is_met
     expect report.contains("missed {goal.to_fixed(2)}%: {scene.at("id").text()}\n") != is_met
   }
-}
-
-test "each scene gets the fewest cells that meet the target, unless its budget is too small"
-    with scenarios {
-  scenes = [pampa(), salta(), fiji(), overcast(), having(`"cell_budget":5`, pampa("capped"))]
-  report = """
-        full  partial     usable km2      false km2  overstated  scene
-           0       19       2102.145        823.548      39.18%  pampa
-           2       36       1289.424        510.154      39.56%  salta
-           1       20       1497.494        594.399      39.69%  fiji
-           0        0          0.000          0.000           -  overcast
-           0        5       2102.145       2950.213     140.34%  capped
-           3       80       6991.208       4878.314      69.78%  total of 5 scenes
-    missed 40.00%: capped
-    targets met: 4 of 5
-
-    """
-  expect_report("--max-level 14 --target 40", scenes, report)
-}
-
-test "a scene's own target works without the option, to the hundredth" with scenarios {
-  tile = "[-56.25,-33.75],[-53.4375,-33.75],[-53.4375,-32.34375],[-54.84375,-32.34375],"
-    + "[-54.84375,-30.9375],[-56.25,-30.9375],[-56.25,-33.75]"
-  scenes = [
-    having(`"target_percent":77.52`, pampa("at")),
-    having(`"target_percent":77.51`, pampa("under")),
-    having(`"target_percent":null`, pampa("none")),
-    having(`"target_percent":0`, feature("tile", [tile], [])),
-  ]
-  report = """
-        full  partial     usable km2      false km2  overstated  scene
-           0       12       2102.145       1629.650      77.52%  at
-           0       13       2102.145       1486.311      70.70%  under
-           0       20       2102.145        785.136      37.35%  none
-           0        3      61805.710          0.000       0.00%  tile
-           0       48      68112.146       3901.096       5.73%  total of 4 scenes
-    targets met: 3 of 3
-
-    """
-  expect_report("--max-level 14 --budget 20", scenes, report)
-}
-
-test "a target is judged after the margin, and can be missed at the finest level" with scenarios {
-  scenes = [salta(), having(`"target_percent":150`, salta("own")), pampa()]
-  report = """
-        full  partial     usable km2      false km2  overstated  scene
-           1       43        965.853        638.575      66.12%  salta
-           0       11        965.853       1419.041     146.92%  own
-           2       28       2102.145        615.609      29.28%  pampa
-           3       82       4033.850       2673.225      66.27%  total of 3 scenes
-    missed 30.00%: salta
-    targets met: 2 of 3
-
-    """
-  expect_report("--max-level 13 --budget 500 --cloud-margin 0.03 --target 30", scenes, report)
-}
-
-test "a line gives its target and verdict after its overstatement" with scenarios {
-  with_tool(() => {
-    expect run_command("in -o out --target 33.3").exit_code == 0
-    written = read_file("out") else panic("it was written")
-    expect written.lines().map(line => line.cut_text(`"overstatement_percent":`).1 else "") == [
-      `33.33,"target_percent":33.3,"meets_target":false,"properties":{"gsd":0.70}}`,
-      `null,"target_percent":33.3,"meets_target":true,"properties":{}}`,
-    ]
-    expect square_listed("--target 10000")
-      .contains(`"cell_budget":64,"full_cells":[],"partial_cells":[""],`)
-  })
-}
-
-test "a miss names its scene as its row does" with scenarios {
-  with_tool(() => {
-    input = pacific.replace("pacific", `a\n\u001b[2J`)
-    report = run_command("- -o out --target 0", input: input).stdout
-    [_, row, _, miss, "targets met: 0 of 1"] = report.lines() else panic("it has five lines")
-    expect miss.strip_prefix("missed 0.00%: ") == row.cut_text("%  ").1
-  })
-}
-
-test "a total budget is shared over a catalog that comes through a pipe" with scenarios {
-  report = """
-        full  partial     usable km2      false km2  overstated  scene
-           0       13       2102.145       1486.311      70.70%  pampa
-           0       18       1289.424        938.379      72.78%  salta
-           1       13       1497.494       1017.315      67.93%  fiji
-           0        0          0.000          0.000           -  overcast
-           1       44       4889.063       3442.005      70.40%  total of 4 scenes
-    shared target: 72.78%
-    targets met: 4 of 4
-
-    """
-  scenes = [pampa(), salta(), fiji(), overcast()]
-  expect_report("--max-level 14 --total-budget 45", scenes, report, source: "-")
-}
-
-test "scenes keep their own targets and budgets, and twins are listed alike" with scenarios {
-  scenes = [
-    pampa(),
-    pampa("twin"),
-    having(`"target_percent":60`, salta()),
-    having(`"cell_budget":2`, fiji()),
-  ]
-  report = """
-        full  partial     usable km2      false km2  overstated  scene
-           0       13       2102.145       1486.311      70.70%  pampa
-           0       13       2102.145       1486.311      70.70%  twin
-           0       22       1289.424        765.075      59.33%  salta
-           0        2       1497.494    2988652.414  199576.97%  fiji
-           0       50       6991.208    2992390.110   42802.19%  total of 4 scenes
-    shared target: 70.70%
-    missed 70.70%: fiji
-    targets met: 3 of 4
-
-    """
-  expect_report("--max-level 14 --total-budget 51 --target 10", scenes, report)
-}
-
-test "the shared target goes no lower than --target" with scenarios {
-  report = """
-        full  partial     usable km2      false km2  overstated  scene
-           0       13       2102.145       1486.311      70.70%  pampa
-           0       18       1289.424        938.379      72.78%  salta
-           1       13       1497.494       1017.315      67.93%  fiji
-           1       44       4889.063       3442.005      70.40%  total of 3 scenes
-    shared target: 75.00%
-    targets met: 3 of 3
-
-    """
-  scenes = [pampa(), salta(), fiji()]
-  expect_report("--max-level 14 --total-budget 1000 --target 75", scenes, report)
-}
-
-test "a total that's too small is refused, with the least that would do" with scenarios {
-  input = [pampa(), having(`"target_percent":60`, salta()), fiji(), overcast()].join("\n")
-  stderr = "footprints: nothing was written; --total-budget must be at least 28\n"
-  with_tool(() => {
-    write_file("in", input)
-    for options in ["-o new --total-budget 4", "-o out --total-budget 27"] {
-      expect run_command("in --max-level 14 {options}") == CommandResult { exit_code: 2, stderr }
-    }
-
-    expect read_file("new") is none and read_file("out") == old_catalog
-    expect run_command("in -o new --max-level 14 --total-budget 28").exit_code == 0
-  })
-}
-
-test "a mistake in the catalog comes before a total that's too small" with scenarios {
-  with_tool(() => {
-    write_file("in", [pampa(), fiji(), having(`"target_percent":12.345`, salta())].join("\n"))
-    result = run_command("in --out new --total-budget 1")
-    expect result.exit_code == 1 and result.stdout == "" and read_file("new") is none
-    expect result.stderr.contains("target_percent") and not result.stderr.contains("--total-budget")
-  })
-}
-
-test "a catalog with no scenes fits at the lowest target" with scenarios {
-  with_tool(() => {
-    write_file("in", `{"type":"FeatureCollection","features":[]}`)
-    expect run_command("in -o out --total-budget 1").stdout
-      .ends_with("scenes\nshared target: 0.00%\n")
-  })
 }
 
 test "the coarsest and finest levels may be equal" with scenarios {
@@ -400,25 +237,4 @@ test "a mistake in the catalog comes before a scene that's over its budget" with
     expect result.exit_code == 1 and result.stdout == "" and read_file("new") is none
     expect result.stderr.contains("earlier scene") and not result.stderr.contains("--min-level")
   })
-}
-
-test "a finely striped scene shares a small total, however generous its budget" with scenarios {
-  gaps = List.filled_by(199, at => {
-    (south, north) = ("{50 * at - 349_950}e-4", "{50 * at - 349_945}e-4")
-    "[-59,{south}],[-58,{south}],[-58,{north}],[-59,{north}],[-59,{south}]"
-  })
-
-  report = """
-        full  partial     usable km2      false km2  overstated  scene
-           0      299       9175.774       1285.893      14.01%  striped
-           0      299       9175.774       1285.893      14.01%  total of 1 scene
-    shared target: 14.01%
-    targets met: 1 of 1
-
-    """
-  expect_report(
-    "--total-budget 300 --budget 1000000",
-    [feature("striped", [degree_box], gaps)],
-    report,
-  )
 }
