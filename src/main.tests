@@ -2,7 +2,7 @@
 // and use the helpers here.
 import json
 import server/scenarios { CommandResult, read_file, run_command, start_command, write_file }
-import ./samples { hollow, pacific, square }
+import ./samples { feature, having, hollow, pacific, square }
 
 // This is in the file `out` when a test starts.
 pub const old_catalog = `{"id":"a","cell_budget":1,"full_cells":[],"partial_cells":["01210332"],`
@@ -45,7 +45,8 @@ pub fn expect_report(
   })
 }
 
-fn expect_agrees_with(report: Str, scene_count: Int, min_level: Level) {
+// Expects the catalog in `out` to have the counts, the areas and the verdicts of the report.
+pub fn expect_agrees_with(report: Str, scene_count: Int, min_level: Level = 0) {
   written = read_file("out") else panic("it was written")
   expect written.lines().size == scene_count
   for at, line in written.lines() {
@@ -91,6 +92,25 @@ test "the options set the budget and the finest level" with scenarios {
     expect square_listed("-b 1").contains(`"full_cells":[],"partial_cells":[""],`)
     expect square_listed("--max-level 2").contains(`"partial_cells":["01","03","10","12"],`)
   })
+}
+
+test "with a budget of 1, a scene across the date line or the prime meridian is the whole world"
+    with scenarios {
+  tile = "[-56.25,-33.75],[-53.4375,-33.75],[-53.4375,-30.9375],[-56.25,-30.9375],[-56.25,-33.75]"
+  scenes = [
+    feature("fiji", ["[179.5,-17],[-179.5,-17],[-179.5,-16],[179.5,-16],[179.5,-17]"], []),
+    feature("accra", ["[-0.4,5.4],[0.2,5.4],[0.2,5.9],[-0.4,5.9],[-0.4,5.4]"], []),
+    having(`"cell_budget":9`, feature("tile", [tile], [])),
+  ]
+  report = """
+        full  partial     usable km2      false km2  overstated  scene
+           0        1      11855.022  510053769.757 4302427.72%  fiji
+           0        1       3691.270  510061933.510 13818061.22%  accra
+           0        1      82621.643          0.000       0.00%  tile
+           0        3      98167.935 1020115703.267 1039153.67%  total of 3 scenes
+
+    """
+  expect_report("--budget 1", scenes, report)
 }
 
 test "every mistake is reported, and nothing is written" with scenarios {

@@ -11,6 +11,9 @@ pub fn feature(id: Str, outline: [Str], clouds: [Str]) -> Text {
     + "]}}}"
 }
 
+// Returns a cloud for `feature`, which puts the outer brackets around it.
+pub fn with_hole(cloud: Str, hole: Str) -> Text { "{cloud}],[{hole}" }
+
 // Adds properties, which are given as JSON, to a scene that `feature` wrote.
 pub fn having(property: Str, scene: Str) -> Text {
   scene.replace(`"properties":{`, `"properties":{` + property + ",")
@@ -36,9 +39,9 @@ pub fn salta(id: Str = "salta") -> Text {
 }
 
 // This crosses the date line.
-pub fn fiji() -> Text {
+pub fn fiji(id: Str = "fiji") -> Text {
   outline = "[179.83,-16.97],[-179.79,-16.91],[-179.86,-16.58],[179.76,-16.66],[179.83,-16.97]"
-  feature("fiji", [outline], [])
+  feature(id, [outline], [])
 }
 
 // A cloud hides all of it.

@@ -1,7 +1,7 @@
 // Runs with `--cloud-margin`.
 import server/scenarios
 import /src/main { expect_report }
-import /src/samples { degree_box, feature, inner_box }
+import /src/samples { degree_box, feature, inner_box, with_hole }
 
 test "a small margin removes the slivers beside a clipped cloud" with scenarios {
   outline = "[-58.02,-34.03],[-57.97,-34.02],[-57.98,-33.97],[-58.03,-33.98],[-58.02,-34.03]"
@@ -36,6 +36,24 @@ test "a margin grows a cloud, even across the date line, but not a hole" with sc
 
     """
   expect_report("--budget 500 --max-level 12 --cloud-margin 0.15", scenes, report)
+}
+
+test "a margin narrows a hole in a cloud, and may close it" with scenarios {
+  overcast = "[-59.5,-35.5],[-57.5,-35.5],[-57.5,-33.5],[-59.5,-33.5],[-59.5,-35.5]"
+  wide = "[-58.8,-34.8],[-58.2,-34.8],[-58.2,-34.2],[-58.8,-34.2],[-58.8,-34.8]"
+  narrow = "[-58.58,-34.58],[-58.42,-34.58],[-58.42,-34.42],[-58.58,-34.42],[-58.58,-34.58]"
+  scenes = [
+    feature("gap", [degree_box], [with_hole(overcast, wide)]),
+    feature("closed", [degree_box], [with_hole(overcast, narrow)]),
+  ]
+  report = """
+        full  partial     usable km2      false km2  overstated  scene
+           1       12       1630.361        337.543      20.70%  gap
+           0        0          0.000          0.000           -  closed
+           1       12       1630.361        337.543      20.70%  total of 2 scenes
+
+    """
+  expect_report("--budget 500 --max-level 13 --cloud-margin 0.1", scenes, report)
 }
 
 test "a turned pixel mask gets its margin" with scenarios {

@@ -1,7 +1,7 @@
 // Runs with `--min-level`.
 import server/scenarios { CommandResult, read_file, run_command, write_file }
 import /src/main { expect_report, old_catalog, with_tool }
-import /src/samples { feature, fiji, having, mosaic, overcast, pampa, salta }
+import /src/samples { degree_box, feature, fiji, having, mosaic, overcast, pampa, salta }
 
 test "the coarsest and finest levels may be equal" with scenarios {
   report = """
@@ -87,6 +87,33 @@ test "the shared target goes by listings that aren't too coarse" with scenarios 
   expect_report("--max-level 14 --total-budget 120", scenes, report, min_level: 12)
 }
 
+test "a total budget keeps to the levels, the margin and each scene's own budget and target"
+    with scenarios {
+  hidden = "[-58.8,-34.8],[-58.2,-34.8],[-58.2,-34.2],[-58.8,-34.2],[-58.8,-34.8]"
+  scenes = [
+    pampa(),
+    salta(),
+    having(`"target_percent":120`, salta("own")),
+    having(`"cell_budget":12`, fiji("capped")),
+    feature("overcast", [hidden], [degree_box]),
+  ]
+  report = """
+        full  partial     usable km2      false km2  overstated  scene
+           1       19       2102.145        900.654      42.84%  pampa
+           2       51       1075.927        463.480      43.08%  salta
+           0       15       1075.927       1135.663     105.55%  own
+           1       11       1497.494       1382.867      92.35%  capped
+           0        0          0.000          0.000           -  overcast
+           4       96       5751.492       3882.665      67.51%  total of 5 scenes
+    shared target: 43.08%
+    missed 43.08%: capped
+    targets met: 4 of 5
+
+    """
+  options = "--max-level 14 --cloud-margin 0.02 --budget 80 --total-budget 100"
+  expect_report(options, scenes, report, min_level: 11)
+}
+
 test "a budget that's just enough for the coarsest level will do" with scenarios {
   options = each("-b 36", "-b 36 --target 0", "-b 36 --total-budget 36")
   with_tool(() => {
@@ -118,5 +145,23 @@ test "a mistake in the catalog comes before a scene that's over its budget" with
     result = run_command("in -o new --min-level 24 {each("", "--total-budget 9")}")
     expect result.exit_code == 1 and result.stdout == "" and read_file("new") is none
     expect result.stderr.contains("earlier scene") and not result.stderr.contains("--min-level")
+  })
+}
+
+test "an id that's given as a number and as a string is such a mistake" with scenarios {
+  with_tool(() => {
+    write_file("in", [mosaic(), pampa("7").replace(`"7"`, "7"), salta("7")].join("\n"))
+    result = run_command("in -o new --min-level 8 --budget 35")
+    expect result.exit_code == 1 and result.stdout == "" and read_file("new") is none
+    expect result.stderr.contains("earlier scene") and not result.stderr.contains("--min-level")
+  })
+}
+
+test "a scene that's over its budget comes before a total that's too small" with scenarios {
+  with_tool(() => {
+    write_file("in", [pampa(), mosaic()].join("\n"))
+    result = run_command("in -o new --min-level 8 --budget 35 --total-budget 1")
+    expect result.exit_code == 2 and result.stdout == "" and read_file("new") is none
+    expect result.stderr.contains("mosaic") and not result.stderr.contains("--total-budget")
   })
 }

@@ -85,6 +85,22 @@ test "a catalog with no scenes fits at the lowest target" with scenarios {
   })
 }
 
+test "a catalog with no scenes is written as an empty file, at the --target that's given"
+    with scenarios {
+  report = """
+        full  partial     usable km2      false km2  overstated  scene
+           0        0          0.000          0.000           -  total of 0 scenes
+    shared target: 12.50%
+
+    """
+  with_tool(() => {
+    write_file("in", `{"type":"FeatureCollection","features":[]}` + "\n")
+    expect run_command("in -o new --total-budget 10 --target 12.5")
+      == CommandResult { stdout: report }
+    expect read_file("new") == ""
+  })
+}
+
 test "a total that's too small is refused, with the least that would do" with scenarios {
   input = [pampa(), having(`"target_percent":60`, salta()), fiji(), overcast()].join("\n")
   stderr = "footprints: nothing was written; --total-budget must be at least 28\n"
