@@ -108,7 +108,7 @@ fn Archive.tally(self, target: Target, looser: Tally, total: Budget) -> Tally? {
       budget = scene.budget else @budget
       outcomes[at] = cover.outcome(edges, budget, @levels, target, share) catch Unfinished(e) {
         pending.push(at)
-        still_needed += e.at_least
+        still_needed += e.estimate
         continue
       }
 
