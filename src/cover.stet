@@ -2,10 +2,11 @@
 import ./area
 import ./footprint { Edge, are_closed, has_ground, is_clear, is_usable }
 import ./grid { Cell, Levels, Point }
+import ./outcome { Areas, Outcome }
 import ./patch { Patch, any_covers, are_apart }
 import ./plan { Budget, Unfinished }
 import ./roots { count_roots, roots_of }
-import ./target { Target, area_ratio, is_met, rounding }
+import ./target { Target, area_ratio, rounding }
 
 pub data Listed { cell: Cell, is_full: Bool }
 pub data Cover { cells: List<Listed>, usable_km2: F64 }
@@ -90,8 +91,6 @@ pub fn Cover.of(edges: [Edge], budget: Budget, levels: Levels, target: Target? =
   Cover.best(roots, usable_km2, budget, levels)
 }
 
-pub data Outcome { cell_count: Int = 0, areas: Areas = Areas {} }
-
 // Measures the cover that has the fewest cells, without making them. It fails just if `Cover.of`
 // would.
 pub fn coarsest(edges: [Edge], budget: Budget, levels: Levels) -> Outcome {
@@ -99,15 +98,12 @@ pub fn coarsest(edges: [Edge], budget: Budget, levels: Levels) -> Outcome {
 
   whole = Patch.whole(edges).tightened(levels.max) else return Outcome {}
   count = count_roots(whole, levels, budget) else fail OverBudget { budget }
-  Outcome {
-    cell_count: count.cell_count,
-    areas: Areas { usable: whole.usable_km2(), listed: count.km2 },
-  }
+  count.plus(Outcome { areas: Areas { usable: whole.usable_km2() } })
 }
 
 // Measures the cover that `Cover.of` would give, unless the search for it goes far past `room`
 // cells.
-pub fn outcome(edges: [Edge], budget: Budget, levels: Levels, goal: Target, room: Int) -> Outcome {
+pub fn measure(edges: [Edge], budget: Budget, levels: Levels, goal: Target, room: Int) -> Outcome {
   proved require are_closed(edges)
 
   whole = Patch.whole(edges).tightened(levels.max) else return Outcome {}
@@ -117,6 +113,10 @@ pub fn outcome(edges: [Edge], budget: Budget, levels: Levels, goal: Target, room
   cover = Cover.meeting(goal, roots, usable_km2, budget, levels, room)
     else Cover.best(roots, usable_km2, budget, levels)
   cover.outcome()
+}
+
+pub fn Cover.areas(self) -> Areas {
+  Areas { usable: @usable_km2, listed: @cells.sum(listed => area.of_cell(listed.cell)) }
 }
 
 pub fn Cover.outcome(self) -> Outcome { Outcome { cell_count: @cells.size, areas: @areas() } }
@@ -246,24 +246,3 @@ fn swap_in(edit patches: List<Patch>, at: Size, take parts: List<Patch>) {
     i == at or patches[if i == last { at } else { i }].cell == patch.cell
   }
 }
-
-// These are in square kilometers, for one scene or for many.
-pub data Areas { usable: F64 = 0, listed: F64 = 0 }
-
-pub fn Cover.areas(self) -> Areas {
-  Areas { usable: @usable_km2, listed: @cells.sum(listed => area.of_cell(listed.cell)) }
-}
-
-pub fn Areas.plus(self, other: Areas) -> Areas {
-  Areas { usable: @usable + other.usable, listed: @listed + other.listed }
-}
-
-// If the cells fit exactly, rounding can leave the difference a hair below 0.
-pub fn Areas.false_coverage(self) -> F64 { max(@listed - @usable, 0) }
-
-// Returns the false coverage as a percentage of the usable area, if there is any of that.
-pub fn Areas.overstatement(self) -> F64? {
-  if @usable > 0 { 100 * @false_coverage() / @usable } else { none }
-}
-
-pub fn Areas.meets(self, goal: Target) -> Bool { is_met(goal, @overstatement()) }

@@ -212,7 +212,7 @@ test "a cover that's only measured is the one that's made, or takes as many cell
   (edges, goal) = (sketch.edges(), Hundredths.units(Int(hundredths)))
   levels = Levels { max: sketch.board_level() + 10 }
   made = Cover.of(edges, 2500, levels, goal).outcome()
-  measured = outcome(edges, 2500, levels, goal, room: 1) catch Unfinished(e) {
+  measured = measure(edges, 2500, levels, goal, room: 1) catch Unfinished(e) {
     expect e.estimate <= made.cell_count
     return
   }

@@ -1,9 +1,10 @@
 // One scene's line in the new catalog.
 import json { Json }
-import ./cover { Areas, Cover, Listed }
+import ./cover { Cover, Listed }
 import ./footprint { has_ground, is_clear, is_in_layer, is_usable }
 import ./grid { Cell, Levels, Point, key_holds }
 import ./margin { Margin }
+import ./outcome { Areas }
 import ./plan { Budget }
 import ./scene { Scene }
 import ./target { Target, Verdict }

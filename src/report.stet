@@ -1,7 +1,7 @@
 // The table that says how much each listing overstates its usable picture.
 import printf
-import ./cover { Areas }
 import ./listing { Listing }
+import ./outcome { Areas }
 import ./target { Target }
 
 pub type Report {

@@ -3,6 +3,7 @@
 // them.
 import ./area
 import ./grid { Levels, Point }
+import ./outcome { Areas, Outcome }
 import ./patch { Patch, any_covers, are_apart }
 
 pub fn roots_of(take patch: Patch, levels: Levels) -> List<Patch> {
@@ -43,27 +44,22 @@ pub fn roots_of(take patch: Patch, levels: Levels) -> List<Patch> {
   roots
 }
 
-pub data Count { cell_count: Int = 0, km2: F64 = 0 }
-
-// Counts the roots and their area without keeping them, since there may be trillions. It's none as
-// soon as there are more than the limit.
-pub fn count_roots(patch: Patch, levels: Levels, limit: Int) -> Count? {
+// Counts the roots and the area that they list without keeping them, since there may be trillions.
+// It leaves out the usable area. It's none as soon as there are more than the limit.
+pub fn count_roots(patch: Patch, levels: Levels, limit: Int) -> Outcome? {
   claim if patch.cell.level >= levels.min and limit >= 1 { result is not none }
 
   depth = max(levels.min - patch.cell.level, 0)
   if depth == 0 or patch.is_full() {
     cell_count = 1 << (2 * depth)
-    return if cell_count <= limit {
-      Count { cell_count, km2: area.of_cell(patch.cell) }
-    } else {
-      none
-    }
+    if cell_count > limit { return none }
+    return Outcome { cell_count, areas: Areas { listed: area.of_cell(patch.cell) } }
   }
 
-  var total = Count {}
+  var total = Outcome {}
   for part in patch.parts(levels.max) {
     more = try count_roots(part, levels, limit - total.cell_count)
-    total = Count { cell_count: total.cell_count + more.cell_count, km2: total.km2 + more.km2 }
+    total = total.plus(more)
   }
 
   total

@@ -23,7 +23,8 @@ test "there's one root in each cell of the coarsest level that has ground" (sket
 
   count = count_roots(patch, levels, roots.size) else panic("they're within the limit")
   expect count.cell_count == roots.size
-  expect (count.km2 - roots.sum(root => area.of_cell(root.cell))).abs() <= 1e-12 * count.km2
+  km2 = count.areas.listed
+  expect (km2 - roots.sum(root => area.of_cell(root.cell))).abs() <= 1e-12 * km2
   expect count_roots(patch, levels, roots.size - 1) is none
 }
 

@@ -3,10 +3,11 @@
 // A lower target takes at least as many cells, except beside a pole (see NOTES.md), so this closes
 // in on it by trying targets. It starts from the loosest, since one that's far too low costs the
 // most to try.
-import ./cover { Areas, Cover, Outcome }
+import ./cover { Cover }
 import ./footprint
 import ./grid { Levels }
 import ./margin { Margin }
+import ./outcome { Areas, Outcome }
 import ./plan { Budget, Unfinished }
 import ./scene { Scene }
 import ./target { Hundredths, Target, loosest, rounding }
@@ -106,7 +107,7 @@ fn Archive.tally(self, target: Target, looser: Tally, total: Budget) -> Tally? {
       scene = @scenes[at]
       edges = footprint.edges_of(scene.outline, scene.clouds, @margin)
       budget = scene.budget else @budget
-      outcomes[at] = cover.outcome(edges, budget, @levels, target, share) catch Unfinished(e) {
+      outcomes[at] = cover.measure(edges, budget, @levels, target, share) catch Unfinished(e) {
         pending.push(at)
         still_needed += e.estimate
         continue
