@@ -1,23 +1,21 @@
-// Turns a scene's edges into its list of cells.
+// Turns a scene's ground into its list of cells.
 import ./area
-import ./footprint { Edge, are_closed, has_ground, is_clear, is_usable }
+import ./footprint { has_ground, is_clear, is_usable }
 import ./grid { Cell, Levels, Point }
+import ./job { Job, are_fit }
 import ./outcome { Areas, Outcome }
-import ./patch { Patch, any_covers, are_apart }
+import ./patch { Patch, any_covers }
 import ./plan { Budget, Unfinished }
-import ./roots { count_roots, roots_of }
 import ./target { Target, area_ratio, rounding }
 
 pub data Listed { cell: Cell, is_full: Bool }
 pub data Cover { cells: List<Listed>, usable_km2: F64 }
 
-// The scene has ground in more cells of the coarsest level than its budget, so no listing of it
-// could keep every rule.
-pub data OverBudget { budget: Budget }
-
 // A scene with no usable ground has no cells.
-pub fn Cover.of(edges: [Edge], budget: Budget, levels: Levels, target: Target? = none) -> Cover {
-  proved require are_closed(edges)
+pub fn Cover.of(take job: Job, target: Target? = none) -> Cover {
+  spec edges = (old job).edges
+  spec budget = (old job).budget
+  spec levels = (old job).levels
 
   // With no coarsest level, any budget will do.
   claim if levels.min == 0 { succeeds }
@@ -73,46 +71,17 @@ pub fn Cover.of(edges: [Edge], budget: Budget, levels: Levels, target: Target? =
     }
   }
 
-  whole = Patch.whole(edges).tightened(levels.max) else return Cover { cells: [], usable_km2: 0 }
-  if count_roots(whole, levels, budget) is none { fail OverBudget { budget } }
-
-  usable_km2 = whole.usable_km2()
-  roots = roots_of(whole, levels)
-  if roots.size > budget { fail OverBudget { budget } }  // So the count needn't be trusted.
-
-  if target is some(goal) {
-    met = Cover.meeting(goal, roots, usable_km2, budget, levels, room: budget) catch Unfinished(_) {
-      none
-    }
-
-    if met is some(cover) { return cover }
+  job.check_budget()
+  room = job.budget
+  Unsplit.of(job).cover(target, room) catch Unfinished(_) {
+    panic("a search that has room for its whole budget is never stopped")
   }
-
-  Cover.best(roots, usable_km2, budget, levels)
-}
-
-// Measures the cover that has the fewest cells, without making them. It fails just if `Cover.of`
-// would.
-pub fn coarsest(edges: [Edge], budget: Budget, levels: Levels) -> Outcome {
-  proved require are_closed(edges)
-
-  whole = Patch.whole(edges).tightened(levels.max) else return Outcome {}
-  count = count_roots(whole, levels, budget) else fail OverBudget { budget }
-  count.plus(Outcome { areas: Areas { usable: whole.usable_km2() } })
 }
 
 // Measures the cover that `Cover.of` would give, unless the search for it goes far past `room`
-// cells.
-pub fn measure(edges: [Edge], budget: Budget, levels: Levels, goal: Target, room: Int) -> Outcome {
-  proved require are_closed(edges)
-
-  whole = Patch.whole(edges).tightened(levels.max) else return Outcome {}
-  (usable_km2, roots) = (whole.usable_km2(), roots_of(whole, levels))
-  if roots.size > budget { fail OverBudget { budget } }
-
-  cover = Cover.meeting(goal, roots, usable_km2, budget, levels, room)
-    else Cover.best(roots, usable_km2, budget, levels)
-  cover.outcome()
+// cells. The job should be known to fit its budget, since this makes all of its roots.
+pub fn measure(take job: Job, goal: Target, room: Int) -> Outcome {
+  Unsplit.of(job).cover(goal, room).outcome()
 }
 
 pub fn Cover.areas(self) -> Areas {
@@ -122,33 +91,39 @@ pub fn Cover.areas(self) -> Areas {
 pub fn Cover.outcome(self) -> Outcome { Outcome { cell_count: @cells.size, areas: @areas() } }
 
 // A scene that misses its target has the cells that it would have with no target, which miss too.
-pub proof fn a_miss_is_listed_plainly(edges: [Edge], budget: Budget, levels: Levels, goal: Target) {
-  require are_closed(edges)
-  claim if Cover.of(edges, budget, levels, goal) returns cover
-      and Cover.of(edges, budget, levels) returns plain {
+pub proof fn a_miss_is_listed_plainly(job: Job, goal: Target) {
+  claim if Cover.of(job, goal) returns cover and Cover.of(job) returns plain {
     cover.areas().meets(goal) or identical(cover, plain)
   }
 }
 
-// Returns the fewest cells that meet the target, if any are found.
-fn Cover.meeting(
-  goal: Target,
-  roots: [Patch],
-  usable_km2: F64,
-  budget: Budget,
-  levels: Levels,
-  room: Int,
-) -> Cover? {
-  proved require are_fit(roots, budget, levels)
+// A job whose roots have been made.
+type Unsplit { roots: List<Patch>, usable_km2: F64, budget: Budget, levels: Levels }
+  claim are_fit(@roots, @budget, @levels)
 
-  unsplit = Cover.after(Set(), roots, usable_km2, budget, levels)
-  if unsplit.areas().meets(goal) { return unsplit }
+fn Unsplit.of(take job: Job) -> Unsplit {
+  (usable_km2, budget, levels) = (job.usable_km2(), job.budget, job.levels)
+  Unsplit { roots: job.roots(), usable_km2, budget, levels }
+}
+
+// A cover that's made and one that's measured are both chosen here, so they're always the same.
+fn Unsplit.cover(take self, target: Target?, room: Int) -> Cover {
+  claim if room >= old @budget { succeeds }
+
+  if target is some(goal) and @meeting(goal, room) is some(cover) { return cover }
+  @best()
+}
+
+// Returns the fewest cells that meet the target, if any are found.
+fn Unsplit.meeting(self, goal: Target, room: Int) -> Cover? {
+  coarsest = (copy self).after(Set())
+  if coarsest.areas().meets(goal) { return coarsest }
 
   // An overstatement such as 40.625% may be written either way, so only the cover itself can tell.
   for leeway in [1 + rounding, 1 - rounding] {
-    splits =
-      try plan.fewest_splits(roots, budget, levels.max, usable_km2, area_ratio(goal) * leeway, room)
-    cover = Cover.after(splits, roots, usable_km2, budget, levels)
+    ratio = area_ratio(goal) * leeway
+    splits = try plan.fewest_splits(@roots, @budget, @levels.max, @usable_km2, ratio, room)
+    cover = (copy self).after(splits)
     if cover.areas().meets(goal) { return cover }
   }
 
@@ -156,33 +131,15 @@ fn Cover.meeting(
 }
 
 // Returns the cells with the least area that the budget allows.
-fn Cover.best(take roots: List<Patch>, usable_km2: F64, budget: Budget, levels: Levels) -> Cover {
-  proved require are_fit(roots, budget, levels)
-
-  Cover.after(plan.cells_to_split(roots, budget, levels.max), roots, usable_km2, budget, levels)
+fn Unsplit.best(take self) -> Cover {
+  splits = plan.cells_to_split(@roots, @budget, @levels.max)
+  @after(splits)
 }
 
-fn Cover.after(
-  splits: Set<Cell>,
-  take roots: List<Patch>,
-  usable_km2: F64,
-  budget: Budget,
-  levels: Levels,
-) -> Cover {
-  proved require are_fit(roots, budget, levels)
-
-  cells = refined(roots, splits, budget, levels)
+fn Unsplit.after(take self, splits: Set<Cell>) -> Cover {
+  cells = refined(take @roots, splits, @budget, @levels)
     .map(patch => Listed { cell: patch.cell, is_full: patch.is_full() })
-  Cover { cells, usable_km2 }
-}
-
-// These are patches of one scene, and could be listed together.
-spec fn are_fit(patches: [Patch], budget: Budget, levels: Levels) -> Bool {
-  patches.size <= budget and are_apart(patches) and every patch in patches {
-    levels.min <= patch.cell.level <= levels.max
-      and patch.has_ground()
-      and patch.scene == patches[0].scene
-  }
+  Cover { cells, usable_km2: @usable_km2 }
 }
 
 // Makes the planned splits. It keeps to the budget itself, so that the plan needn't be trusted.

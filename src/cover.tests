@@ -1,5 +1,7 @@
-import ./footprint { Polygon }
+import ./footprint { Edge, Polygon }
 import ./grid { Level }
+import ./job { OverBudget }
+import ./roots { roots_of }
 import ./sketches { Sketch, box, is_in_cell }
 import ./sweep
 import ./target { Hundredths }
@@ -11,7 +13,7 @@ test "a sketch's cells keep every rule" (sketch: Sketch, budget: TestBudget, max
 }
 
 fn expect_every_rule(sketch: Sketch, budget: Budget, levels: Levels) {
-  cells = Cover.of(sketch.edges(), budget, levels).cells
+  cells = Cover.of(Job(sketch.edges(), budget, levels)).cells
   expect cells.size <= budget
   expect cells.all(listed => levels.min <= listed.cell.level <= levels.max)
 
@@ -32,12 +34,12 @@ fn expect_every_rule(sketch: Sketch, budget: Budget, levels: Levels) {
 test "each of a sketch's cells has some usable area" (sketch: Sketch, budget: TestBudget) {
   edges = sketch.edges(margin: each(0, 125))
   ground = sweep.usable_ground(edges)
-  cells = Cover.of(edges, budget, Levels {}).cells
+  cells = Cover.of(Job(edges, budget, Levels {})).cells
   expect cells.all(listed => area.within(ground, listed.cell) > 0)
 }
 
 fn cover_of(outline: Polygon, clouds: [Polygon], budget: Budget, max_level: Level = 24) -> Cover {
-  Cover.of(footprint.edges_of([outline], clouds), budget, Levels { max: max_level })
+  Cover.of(Job(footprint.edges_of([outline], clouds), budget, Levels { max: max_level }))
 }
 
 fn Cover.keys(self) -> List<Text> { @cells.map(listed => listed.cell.key()).sorted() }
@@ -103,7 +105,7 @@ test "with the recommended margin, a cloud that was clipped to the outline leave
   outline = sketches.polygon(corners.map(((x, y)) => (F64(x) / 1e6, F64(y) / 1e6)))
   cloud = sketches.polygon(clipped.map(((x, y)) => (F64(x) / 1e6, F64(y) / 1e6)))
   edges = footprint.edges_of([outline], [cloud], grid.from_degrees(0.000002))
-  expect Cover.of(edges, 64, Levels {}).cells.is_empty()
+  expect Cover.of(Job(edges, 64, Levels {})).cells.is_empty()
 }
 
 fn Cover.written(self) -> Hundredths {
@@ -118,16 +120,17 @@ fn root_count(edges: [Edge], levels: Levels) -> Int {
 // Takes what a budget reaches with no target as the target, and then a hundredth less.
 fn expect_agrees_with_budgets(edges: [Edge], budget: Budget, limit: Budget, levels: Levels) {
   least = root_count(edges, levels)
-  reached = Cover.of(edges, budget, levels).written()
+  reached = Cover.of(Job(edges, budget, levels)).written()
   for percent in [reached, reached - 0.01] {
     goal = Target.of(percent) else continue
-    cover = Cover.of(edges, limit, levels, goal)
+    cover = Cover.of(Job(edges, limit, levels), goal)
     count = cover.cells.size
     if cover.written() > goal {
-      expect cover == Cover.of(edges, limit, levels)
+      expect cover == Cover.of(Job(edges, limit, levels))
     } else if count > least {
-      expect cover.areas().listed <= Cover.of(edges, count, levels).areas().listed * (1 + 1e-13)
-      expect Cover.of(edges, count - 1, levels).written() > goal
+      expect cover.areas().listed
+        <= Cover.of(Job(edges, count, levels)).areas().listed * (1 + 1e-13)
+      expect Cover.of(Job(edges, count - 1, levels)).written() > goal
     }
   }
 }
@@ -149,7 +152,7 @@ test "an overstatement that's halfway between two hundredths is judged as it's w
 
 test "ground that has no area meets any target with one cell" {
   edges = footprint.edges_of([box(1, 89.999999999, 2, 90)], [])
-  cover = Cover.of(edges, 64, Levels {}, 0)
+  cover = Cover.of(Job(edges, 64, Levels {}), 0)
   expect cover.cells.size == 1 and cover.areas().overstatement() is none
 }
 
@@ -163,10 +166,11 @@ test "with a coarsest level, any budget that's enough for it keeps every rule" (
   levels = Levels { min, max: each(min, 24) }
   least = root_count(sketch.edges(), levels)
   expect_every_rule(sketch, max(least + extra, 1), levels)
-  expect coarsest(sketch.edges(), max(least, 1), levels).cell_count == least
+  expect Job(sketch.edges(), max(least, 1), levels).coarsest().cell_count == least
   if least > 1 {
-    expect Cover.of(sketch.edges(), least - 1, levels, each(none, 10_000)) fails OverBudget { .. }
-    expect coarsest(sketch.edges(), least - 1, levels) fails OverBudget { .. }
+    short = Job(sketch.edges(), least - 1, levels)
+    expect Cover.of(short, each(none, 10_000)) fails OverBudget { .. }
+    expect short.coarsest() fails OverBudget { .. }
   }
 }
 
@@ -182,15 +186,15 @@ test "with a coarsest level too, a target gets the least budget that meets it" (
 
 test "a full cell that's too coarse is listed as its quarters" {
   edges = footprint.edges_of([box(-1, -1, 46, 46)], [])
-  cells = Cover.of(edges, 16, Levels { min: 4 }).cells
+  cells = Cover.of(Job(edges, 16, Levels { min: 4 })).cells
   expect cells.filter(listed => listed.is_full).map(listed => listed.cell.key()).sorted()
     == ["1200", "1201", "1202", "1203"]
-  expect Cover.of(edges, 15, Levels { min: 4 }) fails OverBudget { budget: 15 }
+  expect Cover.of(Job(edges, 15, Levels { min: 4 })) fails OverBudget { budget: 15 }
 }
 
 test "ground that has no area meets any target with as few cells as the coarsest level allows" {
   edges = footprint.edges_of([box(1, 89.999999999, 2, 90)], [])
-  cover = Cover.of(edges, 64, Levels { min: 10 }, 0)
+  cover = Cover.of(Job(edges, 64, Levels { min: 10 }), 0)
   expect cover.cells.size == 4 and cover.areas().overstatement() is none
 }
 
@@ -201,8 +205,9 @@ test "a scene of hairlines is refused by the check just if it can't be listed" (
 ) {
   outline = sketches.polygon(corners.map(((x, y)) => (F64(x) * 2.5e-13, F64(y) * 22.5)))
   (edges, levels) = (footprint.edges_of([outline], []), Levels { min: each(3, 7), max: 12 })
-  expect (coarsest(edges, budget, levels) succeeds)
-    == (Cover.of(edges, budget, levels, each(none, 50)) succeeds)
+  job = Job(edges, budget, levels)
+  expect (job.coarsest() succeeds) == (Cover.of(job, each(none, 50)) succeeds)
+  expect (job.check_budget() succeeds) == (job.roots() succeeds)
 }
 
 test "a cover that's only measured is the one that's made, or takes as many cells as it was said to" (
@@ -211,8 +216,9 @@ test "a cover that's only measured is the one that's made, or takes as many cell
 ) {
   (edges, goal) = (sketch.edges(), Hundredths.units(Int(hundredths)))
   levels = Levels { max: sketch.board_level() + 10 }
-  made = Cover.of(edges, 2500, levels, goal).outcome()
-  measured = measure(edges, 2500, levels, goal, room: 1) catch Unfinished(e) {
+  job = Job(edges, 2500, levels)
+  made = Cover.of(job, goal).outcome()
+  measured = measure(job, goal, room: 1) catch Unfinished(e) {
     expect e.estimate <= made.cell_count
     return
   }

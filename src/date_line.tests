@@ -1,6 +1,7 @@
 import ./cover { Cover }
 import ./footprint
 import ./grid { degree }
+import ./job { Job }
 import ./sketches
 import ./sweep
 
@@ -83,7 +84,8 @@ test "an edge of half a turn goes the way that it's written" {
 // None of them is on an edge that these tests can draw.
 fn expect_ground(ring: [(Int, Int)], is_inside: fn(F64, F64) -> Bool) {
   edges = footprint.edges_of([sketches.polygon(ring.map(((x, y)) => (F64(x), F64(y))))], [])
-  (ground, cells) = (sweep.usable_ground(edges), Cover.of(edges, 60, grid.Levels { max: 6 }).cells)
+  (ground, cells) =
+    (sweep.usable_ground(edges), Cover.of(Job(edges, 60, grid.Levels { max: 6 })).cells)
   for column in 0..20 {
     for row in 0..12 {
       (x, y) = (F64(column) * 18.9371 - 179.9, F64(row) * 16.3433 - 89.9)

@@ -3,6 +3,7 @@ import json { Json }
 import ./cover { Cover, Listed }
 import ./footprint { has_ground, is_clear, is_in_layer, is_usable }
 import ./grid { Cell, Levels, Point, key_holds }
+import ./job { Job }
 import ./margin { Margin }
 import ./outcome { Areas }
 import ./plan { Budget }
@@ -123,8 +124,10 @@ pub fn Listing.of(
 
   budget = scene.budget else default_budget
   target = scene.target else default_target
-  cover =
-    Cover.of(footprint.edges_of(scene.outline, scene.clouds, cloud_margin), budget, levels, target)
+  cover = Cover.of(
+    Job(footprint.edges_of(scene.outline, scene.clouds, cloud_margin), budget, levels),
+    target,
+  )
   areas = cover.areas()
   verdict = target.map(goal => Verdict { target: goal, is_met: areas.meets(goal) })
   line = Line {

@@ -4,9 +4,9 @@ import cli
 import io
 import system
 import ./catalog
-import ./cover { OverBudget }
 import ./footprint
 import ./grid { Level, Levels }
+import ./job { Job, OverBudget }
 import ./listing { Listing }
 import ./margin { Margin }
 import ./output
@@ -86,7 +86,7 @@ fn check_budget(scene: Scene, options: Options) {
   if options.min_level == 0 { return }
 
   edges = footprint.edges_of(scene.outline, scene.clouds, options.margin())
-  _ = cover.coarsest(edges, scene.budget else options.budget, options.levels())
+  Job(edges, scene.budget else options.budget, options.levels()).check_budget()
 }
 
 // Reports every mistake, or else every scene that's over its budget, and then fails if there were

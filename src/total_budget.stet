@@ -6,6 +6,7 @@
 import ./cover { Cover }
 import ./footprint
 import ./grid { Levels }
+import ./job { Job }
 import ./margin { Margin }
 import ./outcome { Areas, Outcome }
 import ./plan { Budget, Unfinished }
@@ -69,16 +70,16 @@ fn Tally.trial(self) -> Trial { Trial { target: @target, cell_count: @cell_count
 fn Archive.loosest_tally(self) -> Tally {
   outcomes = @scenes.map(scene => {
     edges = footprint.edges_of(scene.outline, scene.clouds, @margin)
-    (budget, goal) = (scene.budget else @budget, scene.target else loosest)
+    (job, goal) = (Job(edges, scene.budget else @budget, @levels), scene.target else loosest)
 
     // Until the catalog is known to fit, a coarsest level may call for more cells than memory
     // holds.
     if @levels.min > 0 {
-      fewest = cover.coarsest(edges, budget, @levels)
+      fewest = job.coarsest()
       if surely_meets(fewest.areas, goal) { return fewest }
     }
 
-    Cover.of(edges, budget, @levels, goal).outcome()
+    Cover.of(job, goal).outcome()
   })
 
   Tally { target: loosest, outcomes }
@@ -106,8 +107,8 @@ fn Archive.tally(self, target: Target, looser: Tally, total: Budget) -> Tally? {
     for at in replace(edit pending, []) {
       scene = @scenes[at]
       edges = footprint.edges_of(scene.outline, scene.clouds, @margin)
-      budget = scene.budget else @budget
-      outcomes[at] = cover.measure(edges, budget, @levels, target, share) catch Unfinished(e) {
+      job = Job(edges, scene.budget else @budget, @levels)
+      outcomes[at] = cover.measure(job, target, share) catch Unfinished(e) {
         pending.push(at)
         still_needed += e.estimate
         continue
