@@ -2,13 +2,13 @@
 import json { Json }
 import ./cover { Cover, Listed }
 import ./footprint { has_ground, is_clear, is_in_layer, is_usable }
-import ./grid { Cell, Levels, Point, key_holds }
-import ./job { Job }
-import ./margin { Margin }
+import ./grid { Cell, Point, key_holds }
+import ./margin
 import ./outcome { Areas }
 import ./plan { Budget }
 import ./scene { Scene }
 import ./target { Target, Verdict }
+import ./terms { Terms }
 
 part proofs/listing
 
@@ -22,13 +22,9 @@ pub data Listing {
 }
 
 // These claims are about the keys, as the reseller reads them.
-pub fn Listing.of(
-  scene: Scene,
-  default_budget: Budget,
-  levels: Levels,
-  cloud_margin: Margin,
-  default_target: Target?,
-) -> Listing {
+pub fn Listing.of(scene: Scene, terms: Terms, default_target: Target?) -> Listing {
+  spec levels = terms.levels
+  spec cloud_margin = terms.margin
   spec edges = footprint.edges_of(scene.outline, scene.clouds, cloud_margin)
 
   // With no coarsest level, every scene is listed.
@@ -102,7 +98,7 @@ pub fn Listing.of(
 
   // A scene's own budget comes before the command line's.
   claim if succeeds {
-    result.full_cells.size + result.partial_cells.size <= (scene.budget else default_budget)
+    result.full_cells.size + result.partial_cells.size <= (scene.budget else terms.budget)
   }
 
   // So does its own target, which it's said to meet just if it does.
@@ -122,12 +118,9 @@ pub fn Listing.of(
     }
   }
 
-  budget = scene.budget else default_budget
-  target = scene.target else default_target
-  cover = Cover.of(
-    Job(footprint.edges_of(scene.outline, scene.clouds, cloud_margin), budget, levels),
-    target,
-  )
+  job = terms.job_for(scene)
+  (budget, target) = (job.budget, scene.target else default_target)
+  cover = Cover.of(job, target)
   areas = cover.areas()
   verdict = target.map(goal => Verdict { target: goal, is_met: areas.meets(goal) })
   line = Line {

@@ -4,16 +4,16 @@ import cli
 import io
 import system
 import ./catalog
-import ./footprint
 import ./grid { Level, Levels }
-import ./job { Job, OverBudget }
+import ./job { OverBudget }
 import ./listing { Listing }
 import ./margin { Margin }
-import ./output
+import ./output { Irreplaceable }
 import ./plan { Budget }
 import ./report { Report }
 import ./scene { Scene }
 import ./target { Target }
+import ./terms { Terms }
 import ./total_budget { Archive, TooSmall }
 
 // The only way that a file changes is by a save, which is all or nothing.
@@ -24,12 +24,12 @@ claim before io.save_with(path, _, _) { output.check_replaceable(path) returned 
 
 // Every scene is listed with the budget, the levels, the margin and the target that were read from
 // the command line. With a total budget, the target is the one that was found for it.
-claim before Listing.of(_, budget, levels, margin, target) {
+claim before Listing.of(_, terms, target) {
   any cli.read<Options>(_, _, _, _, _) returned options {
-    budget == options.budget
-      and levels.min == options.min_level
-      and levels.max == options.max_level
-      and margin == options.margin()
+    terms.budget == options.budget
+      and terms.levels.min == options.min_level
+      and terms.levels.max == options.max_level
+      and terms.margin == options.margin()
       and if options.total_budget is some(total) {
         any Archive.shared_target(_, given, lowest) returned found {
           target == found and given == total and lowest == (options.target else 0)
@@ -54,8 +54,11 @@ data Options {
 
 type Degrees = F64 where 0 <= it <= 1, "must be a number from 0 to 1"
 
-fn Options.levels(self) -> Levels { Levels { min: @min_level, max: @max_level } }
 fn Options.margin(self) -> Margin { grid.from_degrees(@cloud_margin) }
+
+fn Options.terms(self) -> Terms {
+  Terms { budget: @budget, levels: Levels { min: @min_level, max: @max_level }, margin: @margin() }
+}
 
 Options is cli.Cli {
   catalog as "CATALOG",
@@ -82,16 +85,14 @@ fn open_catalog(options: Options) -> io.Reader {
   redirected.into_reader()
 }
 
-fn check_budget(scene: Scene, options: Options) {
-  if options.min_level == 0 { return }
-
-  edges = footprint.edges_of(scene.outline, scene.clouds, options.margin())
-  Job(edges, scene.budget else options.budget, options.levels()).check_budget()
+// With no coarsest level, any budget will do, so this takes no time.
+fn check_budget(scene: Scene, terms: Terms) {
+  if terms.levels.min > 0 { terms.job_for(scene).check_budget() }
 }
 
 // Reports every mistake, or else every scene that's over its budget, and then fails if there were
 // any.
-fn each_scene<E>(take input: io.Reader, options: Options, handle: fn(Scene) fails E | OverBudget) {
+fn each_scene<E>(take input: io.Reader, terms: Terms, handle: fn(Scene) fails E | OverBudget) {
   var mistake_count = 0, over_budget = List<(Text, Budget)>()
   catalog.each_entry(input, entry => match entry {
     :mistake(message) => {
@@ -102,7 +103,7 @@ fn each_scene<E>(take input: io.Reader, options: Options, handle: fn(Scene) fail
     // After either kind of trouble, the rest is only read for more.
     :scene(scene) => if mistake_count == 0 {
       {
-        if over_budget.is_empty() { handle(scene) } else { check_budget(scene, options) }
+        if over_budget.is_empty() { handle(scene) } else { check_budget(scene, terms) }
       } catch OverBudget(over) {
         over_budget.push((scene.id, over.budget))
       }
@@ -124,24 +125,21 @@ fn each_listing(
   options: Options,
   handle: fn(Listing) fails io.Error,
 ) -> Target? {
-  (budget, levels, margin) = (options.budget, options.levels(), options.margin())
+  terms = options.terms()
   total = options.total_budget else {
-    each_scene(input, options, scene => {
-      handle(Listing.of(scene, budget, levels, margin, options.target))
-    })
-
+    each_scene(input, terms, scene => handle(Listing.of(scene, terms, options.target)))
     return none
   }
 
   var scenes = List<Scene>(), cell_count = 0
-  each_scene(input, options, scene => {
-    check_budget(scene, options)
+  each_scene(input, terms, scene => {
+    check_budget(scene, terms)
     scenes.push(scene)
   })
 
-  target = Archive { scenes, budget, levels, margin }.shared_target(total, options.target else 0)
+  target = Archive { scenes, terms }.shared_target(total, options.target else 0)
   for scene in scenes {
-    listing = Listing.of(scene, budget, levels, margin, target)
+    listing = Listing.of(scene, terms, target)
     cell_count += listing.full_cells.size + listing.partial_cells.size
     if cell_count > total { panic("the catalog fits at its shared target") }
     handle(listing)
@@ -188,9 +186,9 @@ fn main() -> u8 {
         2,
         "footprints: nothing was written; --total-budget must be at least {total.needed}",
       )
-      output.Refusal(:not_cells) =>
+      Irreplaceable(:not_cells) =>
         io.report(2, "footprints: --out isn't empty or a catalog of cells, so it wasn't replaced")
-      output.Refusal(:unreadable(error)) =>
+      Irreplaceable(:unreadable(error)) =>
         io.report(2, "footprints: can't tell whether --out may be replaced: {error}")
       io.Error(error) => io.report(2, "footprints: {error}")
     }

@@ -3,12 +3,12 @@
 import io
 import json
 
-pub type Refusal = not_cells | unreadable(io.Error)
+pub type Irreplaceable = not_cells | unreadable(io.Error)
 
 // Fails if there's an ordinary file at the path, unless it's empty or a catalog of cells.
 pub fn check_replaceable(path: Path) {
-  is_allowed = is_replaceable(path) catch e { fail Refusal.unreadable(e) }
-  if not is_allowed { fail Refusal.not_cells }
+  is_allowed = is_replaceable(path) catch e { fail Irreplaceable.unreadable(e) }
+  if not is_allowed { fail Irreplaceable.not_cells }
 }
 
 fn is_replaceable(path: Path) -> Bool {

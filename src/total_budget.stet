@@ -4,17 +4,13 @@
 // in on it by trying targets. It starts from the loosest, since one that's far too low costs the
 // most to try.
 import ./cover { Cover }
-import ./footprint
-import ./grid { Levels }
-import ./job { Job }
-import ./margin { Margin }
 import ./outcome { Areas, Outcome }
 import ./plan { Budget, Unfinished }
 import ./scene { Scene }
 import ./target { Hundredths, Target, loosest, rounding }
+import ./terms { Terms }
 
-// The scenes, and the options that they're listed with.
-pub data Archive { scenes: [Scene], budget: Budget, levels: Levels, margin: Margin }
+pub data Archive { scenes: [Scene], terms: Terms }
 
 pub data TooSmall { needed: Int }
 
@@ -69,12 +65,11 @@ fn Tally.trial(self) -> Trial { Trial { target: @target, cell_count: @cell_count
 
 fn Archive.loosest_tally(self) -> Tally {
   outcomes = @scenes.map(scene => {
-    edges = footprint.edges_of(scene.outline, scene.clouds, @margin)
-    (job, goal) = (Job(edges, scene.budget else @budget, @levels), scene.target else loosest)
+    (job, goal) = (@terms.job_for(scene), scene.target else loosest)
 
     // Until the catalog is known to fit, a coarsest level may call for more cells than memory
     // holds.
-    if @levels.min > 0 {
+    if job.levels.min > 0 {
       fewest = job.coarsest()
       if surely_meets(fewest.areas, goal) { return fewest }
     }
@@ -105,9 +100,7 @@ fn Archive.tally(self, target: Target, looser: Tally, total: Budget) -> Tally? {
     share = max(4 * share + 1, room / pending.size)
     var still_needed = 0
     for at in replace(edit pending, []) {
-      scene = @scenes[at]
-      edges = footprint.edges_of(scene.outline, scene.clouds, @margin)
-      job = Job(edges, scene.budget else @budget, @levels)
+      job = @terms.job_for(@scenes[at])
       outcomes[at] = cover.measure(job, target, share) catch Unfinished(e) {
         pending.push(at)
         still_needed += e.estimate
