@@ -1,8 +1,10 @@
 // Finds the lowest target at which a whole catalog fits one budget.
 //
-// A lower target takes at least as many cells, except beside a pole (see NOTES.md), so this closes
-// in on it by trying targets. It starts from the loosest, since one that's far too low costs the
-// most to try.
+// A lower target takes at least as many cells, so this closes in on it by trying targets. It starts
+// from the loosest, since one that's far too low costs the most to try.
+//
+// There are two exceptions: a tiny scene beside a pole, and a scene at the limit on searching. With
+// either, the target that's found still fits, but a lower one might too (see README.md's limits).
 import ./cover { Cover }
 import ./outcome { Areas, Outcome }
 import ./plan { Budget, Unfinished }
@@ -85,23 +87,41 @@ fn Archive.loosest_tally(self) -> Tally {
 fn Archive.tally(self, target: Target, looser: Tally, total: Budget) -> Tally? {
   claim if succeeds and result is some(tally) { tally.target == target }
 
-  var outcomes = looser.outcomes, pending = List<Size>(), room: Int = total
+  var changed = List<Size>(), room: Int = total
   for at, known in looser.outcomes {
     if @scenes[at].target is not none or lasts(known, from: looser.target, down_to: target) {
       room -= known.cell_count
     } else {
-      pending.push(at)
+      changed.push(at)
     }
   }
 
-  // A scene that needs far more than its share waits, since the trial may be lost without it.
-  var share = 0
+  outcomes = try @remeasured(looser.outcomes, changed, target, room)
+  Tally { target, outcomes }
+}
+
+// A search that's put off starts again from nothing. So each round allows this many times the cells
+// of the last, which keeps the rounds few, and the work that's thrown away a small part of the
+// whole.
+const share_growth = 4
+
+// Replaces the outcomes of the pending scenes, which have `total_room` cells between them. A scene
+// that needs far more than its share is put off to the next round, since the trial may be lost
+// without it. It's none if the scenes that were put off look like taking more than is left.
+fn Archive.remeasured(
+  self,
+  take outcomes: List<Outcome>,
+  take pending: List<Size>,
+  target: Target,
+  total_room: Int,
+) -> List<Outcome>? {
+  var room = total_room, share = 0
   while not pending.is_empty() {
-    share = max(4 * share + 1, room / pending.size)
+    // The extra cell lets a share grow from 0, when there's less than a cell for each scene.
+    share = max(share_growth * share + 1, room / pending.size)
     var still_needed = 0
     for at in replace(edit pending, []) {
-      job = @terms.job_for(@scenes[at])
-      outcomes[at] = cover.measure(job, target, share) catch Unfinished(e) {
+      outcomes[at] = cover.measure(@terms.job_for(@scenes[at]), target, share) catch Unfinished(e) {
         pending.push(at)
         still_needed += e.estimate
         continue
@@ -113,7 +133,7 @@ fn Archive.tally(self, target: Target, looser: Tally, total: Budget) -> Tally? {
     if not pending.is_empty() and still_needed > room { return none }
   }
 
-  Tally { target, outcomes }
+  outcomes
 }
 
 // A miss stays a miss. The fewest cells for one target are also the fewest for a lower one that
