@@ -3,6 +3,13 @@
 // A point is outside a ring if as many of its segments pass south of the point going east as going
 // west. That needs no edge along the cut. So a ring is split just by drawing each edge that reaches
 // the date line at both ends of the map, and a cell beside the line can still be full.
+//
+// These are the rules about edges. long_edges.stet has already refused any that's over 360° wide,
+// and made those of 180° and 360° exact.
+// - An edge goes the short way, or if it's half a turn, the way that it's written (`short_way`).
+// - The exception is the side of a box as wide as the world (`is_side_of_band`), in a ring that
+//   doesn't otherwise cross the date line (`crosses_date_line`).
+// - A ring that goes around the globe encloses one of the poles (`enclosed_pole`).
 import ./grid { Coordinate, Point, full_turn, half_turn, quarter_turn }
 import ./segment { Segment }
 
@@ -38,7 +45,7 @@ pub fn flatten(ring: [Point]) -> List<Segment> {
 
   // A ring that goes around the globe encloses a pole, which is a line on the map. It goes back
   // along that once for each turn.
-  y = if course.is_northern { quarter_turn } else { -quarter_turn }
+  y = course.pole.y
   x = if course.turns > 0 { half_turn } else { -half_turn }
   pole = Segment.between(Point { x, y }, Point { x: -x, y })
   var segments = take course.edges
@@ -47,7 +54,8 @@ pub fn flatten(ring: [Point]) -> List<Segment> {
 }
 
 // A ring's own edges on the map, and the net number of times that they go east around the globe.
-pub data Course { edges: List<Segment>, turns: Int, is_northern: Bool }
+// Unless that's 0, the ring encloses the pole.
+pub data Course { edges: List<Segment>, turns: Int, pole: Pole }
 
 pub fn Course.of(ring: [Point]) -> Course {
   claim every x in -half_turn..half_turn { crossings(result.edges, x) == result.turns }
@@ -79,20 +87,31 @@ pub fn Course.of(ring: [Point]) -> Course {
 
   proof round_trip(segments, first, travel)
   turns = Int(travel / full_turn)
-  Course { edges: segments, turns, is_northern: takes_north_pole(corners, latitude_sum) }
+  Course { edges: segments, turns, pole: enclosed_pole(corners, latitude_sum) }
 }
 
-// A ring around the globe that runs along just one pole encloses it. Any other takes the nearer.
-fn takes_north_pole(corners: [Point], latitude_sum: i128) -> Bool {
-  (north, south) = (runs_along(corners, quarter_turn), runs_along(corners, -quarter_turn))
-  if north != south { north } else { latitude_sum > 0 }
+pub table Pole | y: Coordinate {
+  north        | quarter_turn
+  south        | -quarter_turn
 }
 
-// An edge from 180° to -180° counts, even where it has no width.
-fn runs_along(corners: [Point], pole: Coordinate) -> Bool {
-  any at, from in corners {
-    to = corners[(at + 1) % corners.size]
-    from.y == pole and to.y == pole and from.x != to.x
+// An edge is along a pole if both ends are there, and their written longitudes differ. So one from
+// 180° to -180° counts, even where it has no width.
+fn Pole.has_edge(self, from: Point, to: Point) -> Bool {
+  from.y == @y and to.y == @y and from.x != to.x
+}
+
+fn Pole.has_edge_of(self, corners: [Point]) -> Bool {
+  any at, from in corners { @has_edge(from, corners[(at + 1) % corners.size]) }
+}
+
+// A ring around the globe that has an edge along just one pole encloses it. Any other takes the
+// nearer, by the sum of its edges' latitudes, each weighted by its width.
+fn enclosed_pole(corners: [Point], latitude_sum: i128) -> Pole {
+  match (Pole.north.has_edge_of(corners), Pole.south.has_edge_of(corners)) {
+    (true, false) => :north
+    (false, true) => :south
+    else => if latitude_sum > 0 { :north } else { :south }
   }
 }
 
@@ -118,8 +137,8 @@ fn is_side_of_band(corners: [Point], at: Size) -> Bool {
 fn crosses_date_line(corners: [Point]) -> Bool {
   for at, from in corners {
     to = corners[(at + 1) % corners.size]
-    if from.y == to.y and to.y.abs() == quarter_turn { continue }
-    if (to.x - from.x).abs() > half_turn and not is_side_of_band(corners, at) { return true }
+    if (to.x - from.x).abs() <= half_turn or is_side_of_band(corners, at) { continue }
+    if not Pole.all.any(pole => pole.has_edge(from, to)) { return true }
   }
 
   false

@@ -1,14 +1,28 @@
-// Makes the edges that were written as 180° or 360° wide exactly that, after rounding.
+// Judges how wide an edge was written, in spite of rounding. One that's over 360° wide is a
+// mistake, and one of 180° or 360° is made exactly that.
 //
-// The rules about edges can then compare longitudes exactly. Every corner of the scene that's on
-// such an edge's meridians moves with it, so rings that meet there leave no sliver between them.
+// The rules in date_line.stet can then compare longitudes exactly.
 import ./footprint { Polygon }
-import ./grid { full_turn, half_turn, nanodegree }
+import ./grid { Point, full_turn, half_turn, nanodegree }
 
 // Reading and scaling a longitude moves it by under a quarter of a unit, and 1e-13° is under half
 // of one. So once both ends are rounded, an edge that should count as exact is off by at most this.
-pub const slack = 1
+const slack = 1
 
+// Returns the position of the first corner that's over 360° from the one before. Taken the short
+// way, such an edge would turn a world-wide shape into a sliver.
+pub fn find_too_wide(ring: [Point]) -> Size? {
+  for at in 1..ring.size {
+    if width_to(ring, at) > full_turn + slack { return at }
+  }
+
+  none
+}
+
+fn width_to(ring: [Point], at: Size) -> Int { (ring[at].x - ring[at - 1].x).abs() }
+
+// Every corner of the scene that's on a long edge's meridians moves with it, so rings that meet
+// there leave no sliver between them.
 pub fn make_exact(edit outline: [Polygon], edit clouds: [Polygon]) {
   ends = long_edge_ends(outline) + long_edge_ends(clouds)
   if ends.is_empty() { return }
@@ -26,7 +40,7 @@ fn long_edge_ends(polygons: [Polygon]) -> List<Int> {
   for polygon in polygons {
     for ring in polygon.rings {
       for at in 1..ring.size {
-        width = (ring[at].x - ring[at - 1].x).abs()
+        width = width_to(ring, at)
         if (width - half_turn).abs() <= slack or (width - full_turn).abs() <= slack {
           ends.extend([ring[at - 1].x, ring[at].x])
         }

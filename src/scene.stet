@@ -73,12 +73,8 @@ fn read_polygon(rings: json.Node) -> Polygon { Polygon { rings: rings.list(read_
 fn read_ring(ring: json.Node) -> List<Point> {
   corners = ring.list(min_items: 4, read_position)
   if corners.first() != corners.last() { fail ring.error("must end where it starts") }
-
-  // Taken the short way, such an edge would turn a world-wide shape into a sliver.
-  for at in 1..corners.size {
-    if (corners[at].x - corners[at - 1].x).abs() > grid.full_turn + long_edges.slack {
-      fail ring.item(at).item(0).error("must be within 360 degrees of the longitude before it")
-    }
+  if long_edges.find_too_wide(corners) is some(at) {
+    fail ring.item(at).item(0).error("must be within 360 degrees of the longitude before it")
   }
 
   corners
