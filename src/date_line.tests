@@ -81,20 +81,16 @@ test "an edge of half a turn goes the way that it's written" {
 }
 
 // Compares the ring's ground and its cells with the right answer, at places all over the globe.
-// None of them is on an edge that these tests can draw.
 fn expect_ground(ring: [(Int, Int)], is_inside: fn(F64, F64) -> Bool) {
   edges = footprint.edges_of([sketches.polygon(ring.map(((x, y)) => (F64(x), F64(y))))], [])
   (ground, cells) =
     (sweep.usable_ground(edges), Cover.of(Job(edges, 60, grid.Levels { max: 6 })).cells)
-  for column in 0..20 {
-    for row in 0..12 {
-      (x, y) = (F64(column) * 18.9371 - 179.9, F64(row) * 16.3433 - 89.9)
-      point = Point { x: grid.from_degrees(x), y: grid.from_degrees(y) }
-      expect ground.any(trapezoid => trapezoid.holds(point)) == is_inside(x, y)
+  for site in sketches.survey_sites() {
+    (point, is_usable) = (site.point(), is_inside(site.x, site.y))
+    expect ground.any(trapezoid => trapezoid.holds(point)) == is_usable
 
-      holder = cells.first_where(listed => sketches.is_in_cell(point, listed.cell))
-      expect if is_inside(x, y) { holder is not none } else { holder?.is_full != true }
-    }
+    holder = cells.first_where(listed => sketches.is_in_cell(point, listed.cell))
+    expect if is_usable { holder is not none } else { holder?.is_full != true }
   }
 }
 

@@ -26,6 +26,21 @@ pub fn cell_at(west: Coordinate, south: Coordinate, level: Level) -> Cell {
   cell
 }
 
+// A site is a place on the globe, in degrees.
+pub data Site { x: F64, y: F64 }
+
+pub fn Site.point(self) -> Point { Point { x: grid.from_degrees(@x), y: grid.from_degrees(@y) } }
+
+// Returns 20 columns of 12 sites, all over the globe. The steps reach from just inside one side of
+// the map to just inside the other, and are far from round so that no site is on an edge that a
+// test draws, where either answer would be right.
+pub fn survey_sites() -> List<Site> {
+  (column_step, row_step) = (18.9371, 16.3433)
+  List.filled_by(20 * 12, n => {
+    Site { x: F64(n / 12) * column_step - 179.9, y: F64(n % 12) * row_step - 89.9 }
+  })
+}
+
 // Sketches are drawn on a board of 8 by 8 squares, so that edges often meet, cross and overlap.
 pub type Peg = Int where 0 <= it <= 8
 pub data Shape { outer: [(Peg, Peg); 5], holes: Holes }
