@@ -1,16 +1,25 @@
 #!/usr/bin/env python3
-"""Runs the built program on a large catalog, and checks the file that it writes.
+"""Runs the built program on large catalogs, and checks the files that it writes.
 
 It knows only what README.md says, so it also covers reading the scenes and naming the cells.
 """
-import json
 import math
 import os
 import random
 import subprocess
+from typing import NamedTuple
+
+from helpers import PROGRAM, cell_count, feature, run
 
 RADIUS_KM = 6371.0072
-random.seed(1)
+GENEROUS = 10**12  # a budget that could never be searched in full
+
+
+class Scene(NamedTuple):
+    id: int
+    budget: int
+    outline: list
+    clouds: list
 
 
 def blob(x, y, size, corners):
@@ -22,25 +31,24 @@ def blob(x, y, size, corners):
     return ring + ring[:1]
 
 
-def scene(budget, clouds_across, corners):
+def draw(number, budget, clouds_across, corners):
     """The clouds are apart and inside the outline, so that their areas can just be subtracted."""
     x, y = random.choice([180, 0, random.uniform(-180, 180)]), random.uniform(-85, 85)
     offsets = [0.07 * ((n + 0.5) / clouds_across - 0.5) for n in range(clouds_across)]
     clouds = [blob(x + i, y + j, 0.03 / clouds_across, corners) for i in offsets for j in offsets]
-    return budget, blob(x, y, 0.1, 4), clouds
+    return Scene(number, budget, blob(x, y, 0.1, 4), clouds)
 
 
-def feature(number, budget, outline, clouds):
-    def geometry(rings):
-        wrapped = [[[((x + 180) % 360 - 180, y) for x, y in ring]] for ring in rings]
-        return {"type": "MultiPolygon", "coordinates": wrapped}
+def catalog_of(scenes):
+    """Writes every longitude from -180 to 180, so that some scenes cross the date line."""
 
-    return {
-        "type": "Feature",
-        "id": number,
-        "geometry": geometry([outline]),
-        "properties": {"cell_budget": budget, "clouds": geometry(clouds)},
-    }
+    def wrapped(ring):
+        return [((x + 180) % 360 - 180, y) for x, y in ring]
+
+    return "".join(
+        feature(number, wrapped(outline), map(wrapped, clouds), cell_budget=budget)
+        for number, budget, outline, clouds in scenes
+    )
 
 
 def cell_area(key):
@@ -81,8 +89,9 @@ def check_row(row, name, full, partial, usable, listed):
     assert math.isclose(float(columns[4][:-1]), 100 * (listed / usable - 1), abs_tol=0.01), row
 
 
-def check(listing, budget, outline, clouds):
+def check(listing, scene):
     """Returns the figures that the scene's row in the report should be based on."""
+    _, budget, outline, clouds = scene
     keys = sorted(listing["full_cells"] + listing["partial_cells"])
     assert len(keys) <= budget, "over budget"
     assert not any(b.startswith(a) for a, b in zip(keys, keys[1:])), "cells overlap"
@@ -109,66 +118,61 @@ def check(listing, budget, outline, clouds):
     return len(full), len(partial), usable, listed
 
 
-scenes = [scene(random.randint(1, 128), random.randint(0, 2), 6) for _ in range(5000)]
-scenes += [scene(10_000, 32, 100), scene(64, 1, 20_000), scene(2**63 - 1, 1, 6)]
-with open("catalog", "w") as catalog:
-    for number, each in enumerate(scenes):
-        print(json.dumps(feature(number, *each)), file=catalog)
+def check_plain_run(scenes):
+    """Returns the listings, which have no target."""
+    report, listings, _ = run(catalog_of(scenes), source="catalog")
+    assert [listing["id"] for listing in listings] == [str(scene.id) for scene in scenes]
 
-report = subprocess.check_output([os.environ["PROGRAM"], "catalog", "--out", "cells"])
-assert len(report.splitlines()) == len(scenes) + 2
-with open("cells") as cells:
-    listings = [json.loads(line) for line in cells]
-assert [listing["id"] for listing in listings] == [str(n) for n in range(len(scenes))]
-figures = [check(listing, *each) for listing, each in zip(listings, scenes)]
-_header, *rows, total = report.decode().splitlines()
-for number, row in enumerate(rows):
-    check_row(row, str(number), *figures[number])
-check_row(total, f"total of {len(scenes):,} scenes", *map(sum, zip(*figures)))
-
-# A margin moves each quarter of a round cloud outward. This one is thousands of its edges wide.
-angles = [(n + 0.5) * math.tau / 100_000 for n in range(100_000)]
-cloud = [(0.02 * math.cos(angle), 0.02 * math.sin(angle)) for angle in angles + angles[:1]]
-grown = [(x + math.copysign(0.01, x), y + math.copysign(0.01, y)) for x, y in cloud]
-outline = blob(0, 0, 0.1, 4)
-subprocess.check_output(
-    [os.environ["PROGRAM"], "-", "--out", "cells", "--cloud-margin", "0.01"],
-    input=json.dumps(feature(0, 1000, outline, [cloud])).encode(),
-)
-with open("cells") as cells:
-    check(json.load(cells), 1000, outline, [grown])
+    figures = [check(listing, scene) for listing, scene in zip(listings, scenes)]
+    _header, *rows, total = report
+    for row, scene, expected in zip(rows, scenes, figures, strict=True):
+        check_row(row, str(scene.id), *expected)
+    check_row(total, f"total of {len(scenes):,} scenes", *map(sum, zip(*figures)))
+    return listings
 
 
-def run(lines, *options):
-    command = [os.environ["PROGRAM"], "-", "--out", "cells", "--budget", str(10**12), *options]
-    report = subprocess.check_output(command, input="\n".join(lines), text=True)
-    with open("cells") as cells:
-        return report.splitlines(), [json.loads(line) for line in cells]
+def check_wide_margin():
+    """A margin moves each quarter of a round cloud outward. It's thousands of its edges wide."""
+    angles = [(n + 0.5) * math.tau / 100_000 for n in range(100_000)]
+    cloud = [(0.02 * math.cos(angle), 0.02 * math.sin(angle)) for angle in angles + angles[:1]]
+    grown = [(x + math.copysign(0.01, x), y + math.copysign(0.01, y)) for x, y in cloud]
+    scene = Scene(0, 1000, blob(0, 0, 0.1, 4), [cloud])
+    [listing] = run(catalog_of([scene]), "--cloud-margin 0.01").listings
+    check(listing, scene._replace(clouds=[grown]))
 
 
-def cell_count(listings):
-    return sum(len(listing["full_cells"] + listing["partial_cells"]) for listing in listings)
+def share_total(catalog, total, options=""):
+    """Checks that a total budget gives just what the lowest target that fits it does.
+
+    It returns that target, the listings, and the report's lines about how the target was met.
+    """
+    report, listings, _ = run(catalog, f"{options} --total-budget {total}")
+    table, (shared, *verdicts) = report[: len(listings) + 2], report[len(listings) + 2 :]
+    target = float(shared.removeprefix("shared target: ").removesuffix("%"))
+
+    same = run(catalog, f"{options} --target {target}")
+    assert (same.report, same.listings) == (table + verdicts, listings)
+    lower = run(catalog, f"{options} --target {target - 0.01:.2f}")
+    assert cell_count(listings) <= total < cell_count(lower.listings)
+    return target, listings, verdicts
 
 
-# Every third scene keeps its own budget. The others have one that could never be searched in full.
-scenes = [(10**12 if n % 3 else budget, *rings) for n, (budget, *rings) in enumerate(scenes[:4200])]
-lines = [json.dumps(feature(number, *each)) for number, each in enumerate(scenes)]
-report, shared = run(lines, "--total-budget", "150000")
-target = float(report.pop(len(scenes) + 2).removeprefix("shared target: ").removesuffix("%"))
-assert cell_count(shared) <= 150_000 < cell_count(run(lines, "--target", f"{target - 0.01:.2f}")[1])
-assert run(lines, "--target", str(target)) == (report, shared)
-assert run(lines[::-1], "--total-budget", "150000")[1] == shared[::-1]
+def check_total_budget(scenes, plain_listings):
+    options = f"--budget {GENEROUS}"
+    target, listings, verdicts = share_total(catalog_of(scenes), 150_000, options)
+    assert [listing["id"] for listing in listings] == [str(scene.id) for scene in scenes]
+    backward = run(catalog_of(scenes[::-1]), f"{options} --total-budget 150000")
+    assert backward.listings == listings[::-1]
 
-assert [listing["id"] for listing in shared] == [str(n) for n in range(len(scenes))]
-misses = []
-for listing, plain, each in zip(shared, listings, scenes):
-    check(listing, *each)
-    assert listing["target_percent"] == target
-    assert listing["meets_target"] == (listing["overstatement_percent"] <= target)
-    if not listing["meets_target"]:
-        assert listing == plain | {"target_percent": target, "meets_target": False}
-        misses.append(f"missed {target:.2f}%: {listing['id']}")
-assert report[len(scenes) + 2 :] == misses + [f"targets met: {4200 - len(misses)} of 4200"]
+    misses = []
+    for listing, plain, scene in zip(listings, plain_listings, scenes):
+        check(listing, scene)
+        assert listing["target_percent"] == target
+        assert listing["meets_target"] == (listing["overstatement_percent"] <= target)
+        if not listing["meets_target"]:
+            assert listing == plain | {"target_percent": target, "meets_target": False}
+            misses.append(f"missed {target:.2f}%: {listing['id']}")
+    assert verdicts == misses + [f"targets met: {len(scenes) - len(misses)} of {len(scenes)}"]
 
 
 def coarsest(listing, level):
@@ -178,29 +182,55 @@ def coarsest(listing, level):
     return {key[:level] for key in keys}
 
 
-# With a coarsest level, a scene needs a cell for each one of that level that has ground.
-_, level_only = run(lines[1::3], "--min-level", "13", "--max-level", "13")
-report, cut = run(lines[1::3], "--min-level", "13", "--total-budget", "70000")
-target = float(report.pop(len(cut) + 2).removeprefix("shared target: ").removesuffix("%"))
-assert run(lines[1::3], "--min-level", "13", "--target", str(target)) == (report, cut)
-_, lower = run(lines[1::3], "--min-level", "13", "--target", f"{target - 0.01:.2f}")
-assert cell_count(cut) <= 70_000 < cell_count(lower)
-for listing, least, each in zip(cut, level_only, scenes[1::3], strict=True):
-    check(listing, *each)
-    assert coarsest(listing, 13) == coarsest(least, 13)
+def check_coarsest_level(scenes):
+    """A scene needs a cell for each one of the coarsest level that has ground."""
+    catalog, options = catalog_of(scenes), f"--budget {GENEROUS} --min-level 13"
+    level_only = run(catalog, f"{options} --max-level 13").listings
+    _, listings, _ = share_total(catalog, 70_000, options)
+    for listing, least, scene in zip(listings, level_only, scenes, strict=True):
+        check(listing, scene)
+        assert coarsest(listing, 13) == coarsest(least, 13)
 
-# A mosaic has over 100,000 of them at level 14, and over 100 billion at level 24.
-outline = [(-68, -40), (-61, -39.9), (-61.1, -33), (-68.1, -33.1), (-68, -40)]
-_, [mosaic] = run([json.dumps(feature(0, 110_000, outline, []))], "--min-level", "14")
-check(mosaic, 110_000, outline, [])
-assert len(coarsest(mosaic, 14)) > 100_000
 
-for budget, reason in (10**9, "scene 0: --min-level"), (10**12, "--total-budget must be at least"):
+def mosaic(budget):
+    """This has ground in over 100,000 cells of level 14, and over 100 billion of level 24."""
+    outline = [(-68, -40), (-61, -39.9), (-61.1, -33), (-68.1, -33.1), (-68, -40)]
+    return Scene(0, budget, outline, [])
+
+
+def check_mosaic_is_listed():
+    scene = mosaic(110_000)
+    [listing] = run(catalog_of([scene]), f"--budget {GENEROUS} --min-level 14").listings
+    check(listing, scene)
+    assert len(coarsest(listing, 14)) > 100_000
+
+
+def check_mosaic_is_refused(budget, reason):
     refused = subprocess.run(
-        [os.environ["PROGRAM"], "-", "--out", "new", "--min-level", "24", "--total-budget", "1000"],
-        input=json.dumps(feature(0, budget, outline, [])),
+        [PROGRAM, "-", "--out", "new", "--min-level", "24", "--total-budget", "1000"],
+        input=catalog_of([mosaic(budget)]),
         text=True,
         capture_output=True,
     )
     assert refused.returncode == 2 and reason in refused.stderr, refused.stderr
     assert refused.stdout == "" and not os.path.exists("new")
+
+
+def main():
+    random.seed(1)
+    small = [draw(n, random.randint(1, 128), random.randint(0, 2), 6) for n in range(5000)]
+    extreme = [draw(5000, 10_000, 32, 100), draw(5001, 64, 1, 20_000), draw(5002, 2**63 - 1, 1, 6)]
+    plain_listings = check_plain_run(small + extreme)
+    check_wide_margin()
+
+    # Every third scene keeps its own budget.
+    mixed = [scene._replace(budget=GENEROUS) if scene.id % 3 else scene for scene in small[:4200]]
+    check_total_budget(mixed, plain_listings)
+    check_coarsest_level(mixed[1::3])
+
+    check_mosaic_is_listed()
+    check_mosaic_is_refused(10**9, "scene 0: --min-level")
+    check_mosaic_is_refused(GENEROUS, "--total-budget must be at least")
+
+
+main()

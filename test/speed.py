@@ -4,13 +4,11 @@
 Limits are on processor time, so that a busy machine doesn't matter. The one argument, if any,
 is how many rounds of thinly clouded scenes to draw.
 """
-import json
 import math
-import os
 import random
-import resource
-import subprocess
 import sys
+
+from helpers import cell_count, feature, run
 
 ROUNDS = int(sys.argv[1]) if len(sys.argv) > 1 else 1
 random.seed(1)
@@ -20,33 +18,6 @@ def box(west, south, east, north):
     return [(west, south), (east, south), (east, north), (west, north), (west, south)]
 
 
-def feature(outline, clouds, name="scene"):
-    scene = {
-        "type": "Feature",
-        "id": name,
-        "geometry": {"type": "Polygon", "coordinates": [outline]},
-        "properties": {"clouds": {"type": "MultiPolygon", "coordinates": [[c] for c in clouds]}},
-    }
-    return json.dumps(scene) + "\n"
-
-
-def run(catalog, options, seconds=10):
-    """Returns the listings and the time that they took, or fails if that's over the limit."""
-    before = resource.getrusage(resource.RUSAGE_CHILDREN).ru_utime
-    subprocess.check_output(
-        [os.environ["PROGRAM"], "-", "--out", "cells", *options.split()],
-        input=catalog.encode(),
-        preexec_fn=lambda: resource.setrlimit(resource.RLIMIT_CPU, (math.ceil(seconds),) * 2),
-    )
-    spent = resource.getrusage(resource.RUSAGE_CHILDREN).ru_utime - before
-    with open("cells") as cells:
-        return [json.loads(line) for line in cells], spent
-
-
-def cell_count(listings):
-    return sum(len(listing["full_cells"] + listing["partial_cells"]) for listing in listings)
-
-
 def stripes(count, share):
     souths = [-35 + n / count for n in range(1, count)]
     return [box(-59, round(y, 6), -58, round(y + share / count, 6)) for y in souths]
@@ -54,14 +25,14 @@ def stripes(count, share):
 
 PAMPAS = box(-59, -35, -58, -34)
 
-striped = feature(PAMPAS, stripes(200, 0.1))
+striped = feature("striped", PAMPAS, stripes(200, 0.1))
 for budget in 10**4, 10**5, 10**6:
     for option, cells in ("--total-budget 300", 299), ("--target 11.5", 1891):
-        listings, _ = run(striped, f"{option} --budget {budget}")
+        listings = run(striped, f"{option} --budget {budget}", seconds=10).listings
         assert listings[0]["meets_target"] and cell_count(listings) == cells
 
 # At lower targets it misses, with more cells than the total.
-listings, _ = run(striped, "--total-budget 1891 --budget 3000")
+listings = run(striped, "--total-budget 1891 --budget 3000", seconds=10).listings
 assert listings[0]["target_percent"] == 11.5 and cell_count(listings) == 1891
 
 
@@ -93,15 +64,15 @@ def mesh():
 for clouds in [fine_stripes, fine_stripes, mesh, lambda: specks(2000, 0.002)] * ROUNDS:
     outline = box(-59, -35, random.uniform(-58.2, -58), random.uniform(-34.2, -34))
     outline, *rings = turned([outline] + clouds(), random.choice([0, 90, random.uniform(0, 90)]))
-    scene, twin = feature(outline, rings), feature(outline, rings, "twin")
+    scene, twin = feature("scene", outline, rings), feature("twin", outline, rings)
     budget = random.randint(200, 2000)
-    [plain], spent = run(scene, f"--budget {budget}")
+    _, [plain], spent = run(scene, f"--budget {budget}", seconds=10)
     target = plain["overstatement_percent"] + 0.01
     for catalog, option in (
         (scene, f"--target {target:.2f}"),
         (scene + twin, f"--total-budget {2 * budget}"),
     ):
-        listings, _ = run(catalog, f"{option} --budget {10**12}", seconds=5 + 100 * spent)
+        listings = run(catalog, f"{option} --budget {10**12}", seconds=5 + 100 * spent).listings
         assert all(listing["meets_target"] for listing in listings)
         assert cell_count(listings) <= budget * len(listings)
         assert listings[0]["overstatement_percent"] <= target + 1e-9
@@ -123,15 +94,16 @@ def pixel_cloud(radius, has_every_pixel=False):
 
 random.seed(2)
 outline, *rings = turned([PAMPAS] + [pixel_cloud(random.randint(40, 140)) for _ in range(200)], 1)
-mask = feature(outline, rings)
+mask = feature("mask", outline, rings)
 for margin, usable_km2 in (0.01, 7719.705812), (0.001, 9483.141481):
-    [listing], _ = run(mask, f"--cloud-margin {margin}", seconds=20)
+    [listing] = run(mask, f"--cloud-margin {margin}", seconds=20).listings
     assert abs(listing["usable_km2"] - usable_km2) < 1e-5, listing["usable_km2"]
 
 # However a mask is turned or traced, and however wide its margin is, the time goes by its corners.
 for degrees in 0, 0.1, -0.5, 2, -5, 91, 178:
     rings = [pixel_cloud(random.randint(40, 140), random.random() < 0.5) for _ in range(60)]
     outline, *rings = turned([PAMPAS] + [ring[:: random.choice([1, -1])] for ring in rings], degrees)
-    _, spent = run(feature(outline, rings), "")
+    scene = feature("mask", outline, rings)
+    spent = run(scene, seconds=10).seconds
     margin = random.uniform(0.005, 0.05)
-    run(feature(outline, rings), f"--cloud-margin {margin}", seconds=2 + 20 * spent)
+    run(scene, f"--cloud-margin {margin}", seconds=2 + 20 * spent)
