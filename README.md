@@ -96,7 +96,8 @@ Edges are straight in longitude and latitude, and go the short way around. So on
 longitudes, as written, are more than 360° apart is a mistake.
 
 Longitudes that are written within 1e-13° of being 180° or 360° apart count as exactly that, and
-those that are off by 1e-9° or more don't. An edge of exactly 180° goes the way that it's written.
+those that are off by 1e-9° or more don't. An edge of exactly 180° goes the way that it's written,
+which is east if its longitude rises, and otherwise west.
 
 Ground is inside a ring if the ring winds around it a net number of times other than zero. So a ring
 may be traced twice, but opposite windings cancel. A ring that goes around the globe any net number
