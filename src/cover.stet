@@ -132,6 +132,8 @@ fn Unsplit.meeting(self, goal: Target, room: Int) -> Cover? {
 
 // Returns the cells with the least area that the budget allows.
 fn Unsplit.best(take self) -> Cover {
+  if @roots.is_empty() { return @after(Set()) }
+
   splits = plan.cells_to_split(@roots, @budget, @levels.max)
   @after(splits)
 }

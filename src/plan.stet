@@ -141,7 +141,7 @@ fn Aim.explore_one_more(self, edit search: Search) {
 pub data Unfinished { estimate: Int }
 
 // Stops a search that has reached far more cells than there's room for. `needed` is how many the
-// scene seems to take.
+// scene seems to take, and `unspent` is how many of its budget it may leave.
 fn Aim.check_room(self, reached: Int, needed: Int, unspent: Int = 0) {
   most = @budget - unspent
   if discounted(reached, most) > @room { fail Unfinished { estimate: discounted(needed, most) } }
